@@ -1,0 +1,16 @@
+// The four things that the gardener decides. None of them names a plant or a seed.
+
+pub const first_day = 1
+pub const last_day = 30
+pub const hardest_swirl = 10
+pub const deepest = 8
+
+// A day of the summer.
+pub type Day = Int where first_day <= it <= last_day
+pub type Tool = beat | cut
+pub type Swirl = Int where 0 <= it <= hardest_swirl
+
+// In centimeters. At 0 the seed lies on the surface.
+pub type Depth = Int where 0 <= it <= deepest
+
+pub data Habits { day: Day = 18, tool: Tool = :cut, swirl: Swirl = 5, depth: Depth = 3 }

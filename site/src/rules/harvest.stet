@@ -1,0 +1,97 @@
+// Takes a whole crop through a season's steps.
+import random { Rng }
+import ./genes { Genes, Trait, genes_per_trait, seeds_per_head }
+import ./habits { Habits }
+import ./seed { End, Luck, Seed }
+
+// This many seeds are kept from the clean heap to sow, and the household eats the rest.
+pub const scoop_size = 120
+
+pub data Outcome { seed: Seed, end: End }
+
+// The seeds that these plants bear, shuffled, so that those on top of the heap are a blind sample.
+pub fn grow_crop(plants: [Genes], edit rng: Rng) -> List<Seed> {
+  claim result.size == plants.size * seeds_per_head
+  claim every trait: Trait {
+    result.sum(seed => seed.genes.score(trait))
+      == plants.sum(plant => plant.score(trait)) * seeds_per_head
+  }
+
+  // Every gene in the crop came from one of the plants.
+  claim every trait: Trait {
+    every gene in 0..genes_per_trait {
+      result.count(seed => seed.genes.has(trait, gene))
+        == plants.count(plant => plant.has(trait, gene)) * seeds_per_head
+    }
+  }
+
+  inherited = genes.set_seed(plants, edit rng)
+  var crop = List<Seed>()
+  for place, each in inherited {
+    invariant crop.map(seed => seed.genes) == inherited[..place]
+
+    crop.push(Seed { genes: each, luck: Luck.roll(edit rng), place })
+  }
+
+  prove every trait: Trait {
+    every gene in 0..genes_per_trait {
+      crop.count(seed => seed.genes.has(trait, gene))
+        == inherited.count(each => each.has(trait, gene))
+    }
+  }
+
+  rng.shuffle(edit crop)
+  crop
+}
+
+pub fn handle(crop: [Seed], habits: Habits) -> List<Outcome> {
+  // Every seed has exactly one outcome, and handling doesn't alter it.
+  claim result.size == crop.size
+  claim every i, outcome in result { outcome.seed == crop[i] }
+
+  // A seed that comes up has survived every step.
+  claim every outcome in result {
+    if outcome.end == :sprouted { survives(outcome.seed, habits) }
+  }
+
+  // The scoop takes the first seeds in the heap, whatever their genes, and each one that it takes
+  // comes up if it can.
+  claim every i, outcome in result {
+    if survives(outcome.seed, habits) {
+      (outcome.end == :sprouted)
+        == (crop[..i].count(seed => seed.lost_before_heap(habits) is none) < scoop_size)
+    }
+  }
+
+  claim result.count(outcome => outcome.end == :sprouted) <= scoop_size
+
+  var outcomes = List<Outcome>(), heap_size = 0
+  for at, seed in crop {
+    invariant heap_size == crop[..at].count(other => other.lost_before_heap(habits) is none)
+    invariant outcomes.count(outcome => outcome.end == :sprouted) <= min(heap_size, scoop_size)
+
+    loss = seed.lost_before_heap(habits)
+    end = loss else end_from_heap(seed, habits, heap_size)
+    if loss is none { heap_size += 1 }
+    outcomes.push(Outcome { seed, end })
+  }
+
+  outcomes
+}
+
+fn end_from_heap(seed: Seed, habits: Habits, seeds_above: Int) -> End {
+  if seeds_above >= scoop_size { return :supper }
+  seed.lost_to_sowing(habits.depth) else :sprouted
+}
+
+pub spec fn survives(seed: Seed, habits: Habits) -> Bool {
+  seed.lost_to_timing(habits.day) is none
+    and seed.lost_to_gathering(habits.tool) is none
+    and not seed.is_blown_by(habits.swirl)
+    and seed.lost_to_sowing(habits.depth) is none
+}
+
+// The genes of the seeds that are left after this many steps.
+pub fn survivors(outcomes: [Outcome], steps: Int) -> List<Genes> {
+  outcomes.filter(outcome => outcome.end.steps_survived >= steps).map(outcome => outcome.seed.genes)
+}
