@@ -2,28 +2,31 @@
 import random { Rng }
 import ./genes { Genes, Trait, genes_per_trait, seeds_per_head }
 import ./habits { Habits }
-import ./seed { End, Luck, Seed }
+import ./seed { End, Luck, Seed, step_count }
 
 // This many seeds are kept from the clean heap to sow, and the household eats the rest.
 pub const scoop_size = 120
 
 pub data Outcome { seed: Seed, end: End }
 
+// A crop has its plants' genes and no others, in just the same proportions.
+pub spec fn is_crop_of(crop: [Seed], plants: [Genes]) -> Bool {
+  crop.size == plants.size * seeds_per_head
+    and every trait: Trait {
+      crop.sum(seed => seed.genes.score(trait))
+        == plants.sum(plant => plant.score(trait)) * seeds_per_head
+    }
+    and every trait: Trait {
+      every gene in 0..genes_per_trait {
+        crop.count(seed => seed.genes.has(trait, gene))
+          == plants.count(plant => plant.has(trait, gene)) * seeds_per_head
+      }
+    }
+}
+
 // The seeds that these plants bear, shuffled, so that those on top of the heap are a blind sample.
 pub fn grow_crop(plants: [Genes], edit rng: Rng) -> List<Seed> {
-  claim result.size == plants.size * seeds_per_head
-  claim every trait: Trait {
-    result.sum(seed => seed.genes.score(trait))
-      == plants.sum(plant => plant.score(trait)) * seeds_per_head
-  }
-
-  // Every gene in the crop came from one of the plants.
-  claim every trait: Trait {
-    every gene in 0..genes_per_trait {
-      result.count(seed => seed.genes.has(trait, gene))
-        == plants.count(plant => plant.has(trait, gene)) * seeds_per_head
-    }
-  }
+  claim is_crop_of(result, plants)
 
   inherited = genes.set_seed(plants, edit rng)
   var crop = List<Seed>()
@@ -93,5 +96,11 @@ pub spec fn survives(seed: Seed, habits: Habits) -> Bool {
 
 // The genes of the seeds that are left after this many steps.
 pub fn survivors(outcomes: [Outcome], steps: Int) -> List<Genes> {
+  claim if steps == 0 { result == outcomes.map(outcome => outcome.seed.genes) }
+  claim if steps == step_count {
+    result == outcomes.filter(each => each.end == :sprouted).map(each => each.seed.genes)
+      and result.size == outcomes.count(each => each.end == :sprouted)
+  }
+
   outcomes.filter(outcome => outcome.end.steps_survived >= steps).map(outcome => outcome.seed.genes)
 }

@@ -1,6 +1,7 @@
 // Seeds made to order, for the tests of the rules.
 import ./genes { Genes, Score }
-import ./seed { Luck, Seed }
+import ./harvest { Outcome }
+import ./seed { End, Luck, Seed }
 
 // A seed with this luck ripens at once, and escapes every risk that isn't certain.
 pub const lucky = Luck {
@@ -26,3 +27,5 @@ pub fn genes_with(
 fn byte(score: Score) -> u8 { u8((1 << score) - 1) }
 
 pub fn seed_with(genes: Genes, luck: Luck = lucky) -> Seed { Seed { genes, luck, place: 0 } }
+
+pub fn outcome(end: End, genes: Genes) -> Outcome { Outcome { seed: seed_with(genes), end } }

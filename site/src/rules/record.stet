@@ -1,0 +1,111 @@
+// The counts that are written down in each season. Every explanation is worked out from these.
+import ./genes { Genes, Trait, genes_per_trait }
+import ./habits { Habits }
+import ./harvest { Outcome, survivors }
+import ./seed { Fate, Step, step_count }
+
+pub data Ledger { dropped: Int = 0, blown_away: Int = 0, eaten: Int = 0, sown: Int = 0 }
+
+pub fn Ledger.total(self) -> Int { @dropped + @blown_away + @eaten + @sown }
+
+pub fn Ledger.count(self, fate: Fate) -> Int {
+  match fate {
+    :dropped => @dropped
+    :blown_away => @blown_away
+    :eaten => @eaten
+    :sown => @sown
+  }
+}
+
+pub fn Ledger.of(outcomes: [Outcome]) -> Ledger {
+  claim result.total() == outcomes.size
+  claim every fate: Fate {
+    result.count(fate) == outcomes.count(each => each.end.fate == fate)
+  }
+
+  var ledger = Ledger {}
+  for outcome in outcomes {
+    match outcome.end.fate {
+      :dropped => ledger.dropped += 1
+      :blown_away => ledger.blown_away += 1
+      :eaten => ledger.eaten += 1
+      :sown => ledger.sown += 1
+    }
+  }
+
+  ledger
+}
+
+// A trait's level runs from 0 to 100 points, and is kept in thousandths of a point.
+pub const point = 1000
+
+// How many seeds there were at some moment, and their total score for each trait.
+pub data Tally { seeds: Int, scores: [Int; 5] } where seeds > 0
+
+pub fn Tally.score(self, trait: Trait) -> Int { @scores[Int(trait)] }
+
+// The share of the trait's genes that are on.
+pub fn Tally.level(self, trait: Trait) -> Int {
+  @score(trait) * (100 * point / genes_per_trait) / @seeds
+}
+
+pub fn Tally.of(seeds: [Genes]) -> Tally {
+  require seeds.size > 0
+  claim result.seeds == seeds.size
+  claim every trait: Trait { result.score(trait) == seeds.sum(each => each.score(trait)) }
+
+  Tally {
+    seeds: seeds.size,
+    scores: [
+      total_score(seeds, :grip),
+      total_score(seeds, :plumpness),
+      total_score(seeds, :bristles),
+      total_score(seeds, :coat),
+      total_score(seeds, :lateness),
+    ],
+  }
+}
+
+fn total_score(seeds: [Genes], trait: Trait) -> Int { seeds.sum(each => each.score(trait)) }
+
+// `tallies` has the whole crop, and then what was left of it after each step.
+pub type Record {
+  pub readonly habits: Habits,
+  pub readonly ledger: Ledger,
+  pub readonly tallies: List<Tally>,
+  pub readonly bowls: Int,
+}
+  claim @tallies.size == step_count + 1
+
+  // Every seed is counted as dropped, blown away, eaten or sown.
+  claim @ledger.total() == @tallies[0].seeds
+
+pub fn Record.crop(self) -> Tally { @tallies[0] }
+pub fn Record.seedlings(self) -> Tally { @tallies[step_count] }
+pub fn Record.after(self, step: Step) -> Tally { @tallies[Int(step) + 1] }
+
+// How far a step moved a trait's level, by taking some seeds and leaving others.
+pub fn Record.shift(self, step: Step, trait: Trait) -> Int {
+  @after(step).level(trait) - @tallies[Int(step)].level(trait)
+}
+
+pub fn Record.of(habits: Habits, outcomes: [Outcome]) -> Record {
+  require outcomes.any(outcome => outcome.end == :sprouted)
+  claim result.habits == habits and result.ledger == Ledger.of(outcomes)
+  claim every steps in 0..=step_count {
+    result.tallies[steps] == Tally.of(survivors(outcomes, steps))
+  }
+
+  tallies = List.filled_by(step_count + 1, steps => Tally.of(survivors(outcomes, steps)))
+  Record { habits, ledger: Ledger.of(outcomes), tallies, bowls: bowls_of_supper(habits, outcomes) }
+}
+
+// Each seed on the page stands for a handful, so it doesn't take many to fill a bowl.
+const milligrams_per_bowl = 500
+
+// A gentle swirl loses little seed, but leaves so much husk that less of it can be eaten.
+pub fn bowls_of_supper(habits: Habits, outcomes: [Outcome]) -> Int {
+  weight = outcomes.filter(outcome => outcome.end == :supper).sum(each => each.seed.milligrams())
+  clean_percent = min(30 + 10 * habits.swirl, 100)
+  weight * clean_percent / 100 / milligrams_per_bowl
+}
