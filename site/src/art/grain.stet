@@ -1,0 +1,45 @@
+// How traits look. The field, the tray and the pressed specimens all draw their seeds from here.
+import browser
+import ../rules/genes { Genes, Trait, genes_per_trait }
+import ./paint { Color, Pen, Point, line, oval, rgb }
+
+// Each trait, from 0 to 1.
+pub data Look { grip: F64, plumpness: F64, bristles: F64, coat: F64, lateness: F64 }
+
+fn Look.from(share: fn(Trait) -> F64) -> Look {
+  Look {
+    grip: share(:grip),
+    plumpness: share(:plumpness),
+    bristles: share(:bristles),
+    coat: share(:coat),
+    lateness: share(:lateness),
+  }
+}
+
+pub fn Look.of(inherited: Genes) -> Look {
+  Look.from(trait => F64(inherited.score(trait)) / F64(genes_per_trait))
+}
+
+pub const unripe = rgb(96.0, 152.0, 60.0)
+
+// A thick coat is dark, and a thin one lets the gold show.
+pub fn Look.color(self) -> Color { rgb(240.0, 176.0, 48.0).mix(rgb(70.0, 38.0, 24.0), @coat) }
+
+pub fn Look.half_length(self) -> F64 { 3.2 + 1.5 * @plumpness }
+pub fn Look.half_width(self) -> F64 { 1.1 + 2.0 * @plumpness }
+pub fn Look.bristle_length(self) -> F64 { 24.0 * @bristles * @bristles }
+
+// A loose head is long and open, and a tight one is short and close.
+pub fn Look.spacing(self) -> F64 { 4.0 - 1.1 * @grip }
+pub fn Look.splay(self) -> F64 { 0.56 - 0.2 * @grip }
+
+// `base` is where the seed joins its head, and `angle` is the way that it points.
+pub fn draw(pen: Pen, look: Look, base: Point, angle: F64, scale: F64, color: Str) {
+  length = look.half_length() * scale
+  if look.bristles > 0.0 {
+    tip = base.step(angle, length * 2.0)
+    line(pen, tip, tip.step(angle, look.bristle_length() * scale), 0.35 * scale, color)
+  }
+
+  oval(pen, base.step(angle, length), look.half_width() * scale, length, color, turn: angle)
+}
