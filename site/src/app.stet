@@ -1,5 +1,5 @@
-import ./play
-import ./rules/habits { Habits }
+import ./count { SeedCount }
+import ./panel { Panel }
 import ./stage
 
 view Page() {
@@ -13,17 +13,11 @@ view Page() {
       </hgroup>
     </header>
     <div class="garden">
-      <stage.Picture/>
-      <label>
-        "Day of the harvest"
-        <input
-          type="range"
-          min="1"
-          max="30"
-          value={play.habits.day}
-          on.input={play.choose(Habits { ..play.habits, day: value })}
-        />
-      </label>
+      <div class="view">
+        <stage.Picture/>
+        <SeedCount/>
+      </div>
+      <Panel/>
     </div>
   </main>
 }

@@ -104,3 +104,5 @@ pub fn survivors(outcomes: [Outcome], steps: Int) -> List<Genes> {
 
   outcomes.filter(outcome => outcome.end.steps_survived >= steps).map(outcome => outcome.seed.genes)
 }
+
+pub fn count_of(outcomes: [Outcome], end: End) -> Int { outcomes.count(each => each.end == end) }
