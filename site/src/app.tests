@@ -1,4 +1,4 @@
-import test_tabs { css }
+import test_tabs { css, wait }
 import ./helpers { counts, heading, news, open_game, proceed }
 
 with test_tabs
@@ -27,4 +27,25 @@ test "a step that's done can't be changed until next season" {
   expect tab.is_disabled("How deep to sow")
   proceed(tab)
   expect not tab.is_disabled("When to harvest")
+}
+
+test "a step plays out by itself, and its habit is fixed from the moment it begins" {
+  tab = open_game()
+  tab.click("Cut the stalks")
+  wait(2s)
+  expect tab.is_visible("Skip ahead") and tab.is_disabled("When to harvest")
+  wait(3s)
+  expect tab.is_visible("Swirl the tray")
+}
+
+test "a step that's skipped doesn't cut the next one short" {
+  tab = open_game()
+  tab.click("Cut the stalks")
+  wait(3s)
+  tab.click("Skip ahead")
+  tab.click("Swirl the tray")
+  wait(3s)
+  expect tab.is_visible("Skip ahead")
+  wait(2s)
+  expect tab.is_visible("Sow the scoop")
 }

@@ -16,5 +16,8 @@ pub fn number(text: Str) -> Int { text.replace(",", "").to_int() else panic("not
 pub fn news(tab: BrowserTab) -> Text { tab.texts(css(".news")).join("") }
 pub fn heading(tab: BrowserTab) -> Text { tab.texts(css(".panel h2")).join("") }
 
-// Takes the scene's step.
-pub fn proceed(tab: BrowserTab) { tab.click(css("#proceed")) }
+// Takes the scene's step, without waiting for it to play out.
+pub fn proceed(tab: BrowserTab) {
+  tab.click(css("#proceed"))
+  if tab.is_visible("Skip ahead") { tab.click("Skip ahead") }
+}

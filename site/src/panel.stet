@@ -24,6 +24,7 @@ pub view Panel() {
 }
 
 fn next_move() -> Str {
+  if play.is_working { return "Skip ahead" }
   match play.scene {
     :field if play.habits.tool == :beat => "Beat the heads"
     :field => "Cut the stalks"
@@ -38,7 +39,7 @@ view Habit(scene: Scene, children: view()) {
   <fieldset
     class="habit"
     class.current={play.scene == scene}
-    disabled={play.scene.steps_done > scene.steps_done}
+    disabled={play.settled_as.steps_done > scene.steps_done}
   >
     children()
   </fieldset>

@@ -28,8 +28,11 @@ fn animate(canvas: HTMLCanvasElement) {
 }
 
 fn pass_time(elapsed: F64) {
-  @seconds += elapsed
-  reach = days_a_second * elapsed
+  is_still = play.prefers_stillness()
+  if not is_still { @seconds += elapsed }
+
+  // The picture catches up at once if the harvest begins before the sun has arrived.
+  reach = if is_still or play.is_working { F64.infinity() } else { days_a_second * elapsed }
   @day = F64(play.habits.day).clamp(@day - reach, @day + reach)
 }
 
@@ -53,7 +56,7 @@ fn draw(pen: Pen) {
     habits: play.habits,
     season: play.season,
     day: @day,
-    progress: 0.0,
+    progress: play.progress else 0.0,
     seconds: @seconds,
   }
 
