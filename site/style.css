@@ -36,5 +36,4 @@ main { max-width: 1320px; margin: 0 auto; padding: 12px 24px 48px }
   box-shadow: 0 2px 10px rgb(80 55 20 / 0.1);
 }
 
-#stage { display: block; width: 100%; aspect-ratio: 960 / 500; touch-action: pan-y; cursor: ew-resize }
 .view { border-right: 1px solid var(--rule) }

@@ -4,10 +4,10 @@
 .fate-sown { --swatch: #5d8c3e }
 .held { --swatch: #e5bb55 }
 
-.bar { display: flex; height: 9px }
+.bar { display: flex; height: 8px; margin: 10px 18px 0; overflow: hidden; border-radius: 4px }
 .bar span { background: var(--swatch); transition: flex-grow 0.4s }
 
-dl { display: grid; grid-template-columns: repeat(6, auto); justify-content: space-between; gap: 4px 12px; margin: 0; padding: 9px 18px }
+dl { display: grid; grid-template-columns: repeat(6, auto); justify-content: space-between; gap: 4px 12px; margin: 0; padding: 5px 18px 8px }
 dl div { display: flex; align-items: baseline; gap: 7px }
 dt { color: var(--faint-ink); font-size: 0.95rem; font-weight: 400; white-space: nowrap }
 dd { min-width: 2.4em; margin: 0; font-weight: 700; font-variant-numeric: tabular-nums }

@@ -1,11 +1,12 @@
-// The canvas: its frame loop, and the pointer's part in setting each habit.
+// The canvas, and its frame loop.
 import browser
 import ./art/field
-import ./art/land
-import ./art/paint { Pen, Point }
+import ./art/paint { Pen }
 import ./art/shot { Shot }
+import ./art/tray
+import ./hand
 import ./play
-import ./rules/habits { Habits }
+import ./rules/scene { Scene }
 
 // Before this day of the summer, the plants are still growing up.
 const spring_day = -8.0
@@ -13,7 +14,6 @@ const days_a_second = 20.0
 
 var day = spring_day
 var seconds = 0.0
-var held_pointer: Int? = none
 
 fn animate(canvas: HTMLCanvasElement) {
   pen = canvas.get_context("2d") else return
@@ -58,41 +58,45 @@ fn draw(pen: Pen) {
     day: @day,
     progress: play.progress else 0.0,
     seconds: @seconds,
+    tray_offset: hand.tray_offset,
+    tray_spin: hand.tray_spin,
   }
 
-  field.draw(pen, shot)
+  match play.scene {
+    :tray => tray.draw(pen, shot)
+    else => field.draw(pen, shot)
+  }
 }
 
-fn point_of(event: PointerEvent) -> Point {
-  paint.at(event.x, event.y) * (paint.width / event.width)
+table describe(scene: Scene) -> Str {
+  :field  => "The gardener beside her patch of grass"
+  :tray   => "A winnowing tray of seed and husks"
+  :soil   => "A cut through the soil, with a digging stick in it"
+  :spring => "A cut through the soil in spring"
 }
 
-fn press(event: PointerEvent) {
-  if event.button != 0 or @held_pointer is not none { return }
-  @held_pointer = event.id
-  drag(event)
-}
-
-fn drag(event: PointerEvent) {
-  if @held_pointer != event.id { return }
-  play.choose(Habits { ..play.habits, day: land.day_at(point_of(event).x) })
-}
-
-fn release(event: PointerEvent) {
-  if @held_pointer == event.id { @held_pointer = none }
+table hint(scene: Scene) -> Str? {
+  :field  => "Drag the sun to choose your day"
+  :tray   => "Drag the tray in circles, then let go"
+  :soil   => "Drag the stick up or down"
+  :spring => none
 }
 
 pub view Picture() {
-  <canvas
-    id="stage"
-    width="960"
-    height="500"
-    role="img"
-    aria-label="The patch in summer"
-    on.mount={await animate(element)}
-    on.pointerdown={press(event)}
-    on.pointermove={drag(event)}
-    on.pointerup={release(event)}
-    on.pointercancel={release(event)}
-  ></canvas>
+  <div class="picture">
+    <canvas
+      id="stage"
+      class="in-{play.scene.name}"
+      width="960"
+      height="500"
+      role="img"
+      aria-label={describe(play.scene)}
+      on.mount={await animate(element)}
+      on.pointerdown={hand.press(event)}
+      on.pointermove={hand.move(event)}
+      on.pointerup={hand.release(event)}
+      on.pointercancel={hand.cancel(event)}
+    ></canvas>
+    if not play.is_working and hint(play.scene) is some(words) { <p class="hint">{words}</p> }
+  </div>
 }

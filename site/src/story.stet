@@ -30,7 +30,14 @@ fn field_news(habits: Habits, outcomes: [Outcome]) -> Text {
 fn tray_news(outcomes: [Outcome]) -> Text {
   gathered = survivors(outcomes, 2).size
   if gathered == 0 { return "The basket came home with nothing but husks." }
-  "You brought home {seeds(gathered)}, mixed with husks. A harder swirl makes a cleaner supper, "
+  left = count_of(outcomes, :green) + count_of(outcomes, :clung)
+  birds = if left == 0 {
+    ""
+  } else {
+    ", and birds ate the {left.with_commas()} left on the stalks"
+  }
+
+  "You brought home {seeds(gathered)}{birds}. A harder swirl gets more husk out of your supper, "
     + "but the wind takes more seed."
 }
 

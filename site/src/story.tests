@@ -7,12 +7,13 @@ fn crop(ends: [(End, Int)]) -> List<Outcome> {
 
 test "the news gives each scene's counts" {
   outcomes = crop([
-    (:shed, 1001), (:green, 7), (:spilled, 30), (:blown, 40), (:supper, 250),
+    (:shed, 1001), (:green, 7), (:spilled, 28), (:clung, 2), (:blown, 40), (:supper, 250),
     (:pecked, 3), (:asleep, 5), (:smothered, 11), (:sprouted, 101),
   ])
   expect news(:field, Habits {}, outcomes)
     .starts_with("On day 18 you find 440 seeds ripe, 7 green and 1,001 fallen. Come")
-  expect news(:tray, Habits {}, outcomes).starts_with("You brought home 410 seeds,")
+  expect news(:tray, Habits {}, outcomes)
+    .starts_with("You brought home 410 seeds, and birds ate the 9 left")
   expect news(:soil, Habits {}, outcomes)
     .starts_with("You scoop out 120 seeds without looking, and the rest makes 8 bowls")
   expect news(:spring, Habits {}, outcomes)

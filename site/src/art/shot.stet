@@ -1,6 +1,7 @@
 import ../rules/genes { Genes }
 import ../rules/habits { Habits }
 import ../rules/harvest { Outcome }
+import ./paint { Point }
 
 // All that one frame shows. Every seed that's drawn is one of `outcomes`, which are in the order of
 // their places on the plants.
@@ -15,4 +16,7 @@ pub data Shot {
   progress: F64,
   // The clock for breezes and clouds.
   seconds: F64,
+  // How far the hand has pulled the tray, and turned what's in it.
+  tray_offset: Point,
+  tray_spin: F64,
 }

@@ -1,6 +1,6 @@
 // The counts that are written down in each season. Every explanation is worked out from these.
 import ./genes { Genes, Trait, genes_per_trait }
-import ./habits { Habits }
+import ./habits { Habits, Swirl }
 import ./harvest { Outcome, survivors }
 import ./seed { Fate, Step, step_count }
 
@@ -104,8 +104,9 @@ pub fn Record.of(habits: Habits, outcomes: [Outcome]) -> Record {
 const milligrams_per_bowl = 500
 
 // A gentle swirl loses little seed, but leaves so much husk that less of it can be eaten.
+pub fn clean_percent(swirl: Swirl) -> Int { min(30 + 10 * swirl, 100) }
+
 pub fn bowls_of_supper(habits: Habits, outcomes: [Outcome]) -> Int {
   weight = outcomes.filter(outcome => outcome.end == :supper).sum(each => each.seed.milligrams())
-  clean_percent = min(30 + 10 * habits.swirl, 100)
-  weight * clean_percent / 100 / milligrams_per_bowl
+  weight * clean_percent(habits.swirl) / 100 / milligrams_per_bowl
 }

@@ -1,0 +1,64 @@
+import math { tau }
+import test_tabs { BrowserTab, css, wait }
+import ./helpers { open_game, proceed }
+
+with test_tabs
+
+// Points at a place that's given in the stage's own units.
+fn point(tab: BrowserTab, x: F64, y: F64) {
+  scale = tab.bounding_box(css("#stage")).width / 960.0
+  tab.point_at(css("#stage"), x * scale, y * scale)
+}
+
+// Goes round a hexagon whose sides are 120 long.
+fn go_round(tab: BrowserTab, sides: Int, time_a_side: Duration) {
+  point(tab, 610.0, 238.0)
+  tab.pointer_down()
+  for corner in 1..=sides {
+    wait(time_a_side)
+    angle = F64(corner) * tau / 6.0
+    point(tab, 490.0 + 120.0 * angle.cos(), 238.0 + 120.0 * angle.sin())
+  }
+}
+
+test "dragging the sun sets the day, until it's let go" {
+  tab = open_game()
+  point(tab, 90.0, 100.0)
+  tab.pointer_down()
+  expect tab.value("When to harvest") == "1"
+  point(tab, 332.0, 100.0)
+  expect tab.value("When to harvest") == "10"
+  point(tab, 950.0, 100.0)
+  tab.pointer_up()
+  point(tab, 332.0, 100.0)
+  expect tab.value("When to harvest") == "30"
+}
+
+test "circling faster swirls harder, and letting go finishes the swirl" {
+  set_time_limit(120s)
+  (time_a_side, strength) = each((350ms, "2"), (100ms, "7"))
+  tab = open_game()
+  proceed(tab)
+  go_round(tab, 8, time_a_side)
+  expect tab.value("How hard to swirl") == strength and tab.is_visible("Swirl the tray")
+  tab.pointer_up()
+  wait(5s)
+  expect tab.is_visible("Sow the scoop") and tab.value("How hard to swirl") == strength
+}
+
+test "a nudge of the tray does nothing" {
+  tab = open_game()
+  proceed(tab)
+  go_round(tab, 2, 50ms)
+  tab.pointer_up()
+  expect tab.is_visible("Swirl the tray") and tab.value("How hard to swirl") == "5"
+}
+
+test "a swirl that's finished by the keyboard isn't finished again by letting go" {
+  tab = open_game()
+  proceed(tab)
+  go_round(tab, 8, 100ms)
+  tab.press_in(css("#proceed"), "enter")
+  tab.pointer_up()
+  expect tab.is_visible("Skip ahead")
+}
