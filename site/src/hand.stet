@@ -1,6 +1,7 @@
-// The pointer's part in setting each habit: dragging the sun, and circling the tray.
+// The pointer's part in setting each habit: dragging the sun or the stick, and circling the tray.
 import ./art/land
 import ./art/paint { Point, at }
+import ./art/soil
 import ./play
 import ./rules/circling { Circling }
 import ./rules/habits { Habits }
@@ -59,7 +60,8 @@ pub fn move(event: PointerEvent) {
   match play.scene {
     :field => play.choose(Habits { ..play.habits, day: land.day_at(point.x) })
     :tray => circle(edit held, point, event.time_stamp)
-    :soil | :spring => {}
+    :soil => play.choose(Habits { ..play.habits, depth: soil.depth_at(point.y) })
+    :spring => {}
   }
 
   @drag = Drag { ..held, last: point, last_time: event.time_stamp }

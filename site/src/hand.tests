@@ -62,3 +62,20 @@ test "a swirl that's finished by the keyboard isn't finished again by letting go
   tab.pointer_up()
   expect tab.is_visible("Skip ahead")
 }
+
+test "dragging the stick sets the depth, but not once the seed is up" {
+  tab = open_game()
+  proceed(tab)
+  proceed(tab)
+  point(tab, 112.0, 100.0)
+  tab.pointer_down()
+  expect tab.value("How deep to sow") == "0"
+  point(tab, 112.0, 385.0)
+  tab.pointer_up()
+  expect tab.value("How deep to sow") == "6"
+  proceed(tab)
+  point(tab, 112.0, 240.0)
+  tab.pointer_down()
+  tab.pointer_up()
+  expect tab.value("How deep to sow") == "6"
+}

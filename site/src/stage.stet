@@ -3,6 +3,7 @@ import browser
 import ./art/field
 import ./art/paint { Pen }
 import ./art/shot { Shot }
+import ./art/soil
 import ./art/tray
 import ./hand
 import ./play
@@ -33,7 +34,11 @@ fn pass_time(elapsed: F64) {
 
   // The picture catches up at once if the harvest begins before the sun has arrived.
   reach = if is_still or play.is_working { F64.infinity() } else { days_a_second * elapsed }
-  @day = F64(play.habits.day).clamp(@day - reach, @day + reach)
+  @day = if play.scene == :field {
+    F64(play.habits.day).clamp(@day - reach, @day + reach)
+  } else {
+    spring_day
+  }
 }
 
 fn fit_to_screen(canvas: HTMLCanvasElement, pen: Pen) {
@@ -63,8 +68,10 @@ fn draw(pen: Pen) {
   }
 
   match play.scene {
+    :field => field.draw(pen, shot)
     :tray => tray.draw(pen, shot)
-    else => field.draw(pen, shot)
+    :soil => soil.draw(pen, shot)
+    :spring => soil.draw(pen, Shot { ..shot, progress: 1.0 })
   }
 }
 
