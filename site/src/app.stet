@@ -1,6 +1,24 @@
+import widgets/dialog
 import ./count { SeedCount }
 import ./panel { Panel }
+import ./play
 import ./stage
+
+action offer_new_patch() {
+  skip if running
+
+  seasons = play.garden.records.size
+  detail = "This patch and its {seasons.with_noun("season", "seasons")} of records will be gone."
+  if seasons == 0
+      or await dialog.confirm(
+        "Start again with wild grass?",
+        detail: detail,
+        accept: "Start again",
+        is_destructive: true,
+      ) {
+    play.start_over()
+  }
+}
 
 view Page() {
   <main>
@@ -11,6 +29,7 @@ view Page() {
           "Gather, swirl and resow a wild grass for a hundred seasons. You never choose a parent."
         </p>
       </hgroup>
+      <button class="ghost" on.click={offer_new_patch()}>"New patch"</button>
     </header>
     <div class="garden">
       <div class="view">
@@ -19,5 +38,6 @@ view Page() {
       </div>
       <Panel/>
     </div>
+    <dialog.ConfirmDialog/>
   </main>
 }

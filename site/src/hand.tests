@@ -1,6 +1,6 @@
 import math { tau }
 import test_tabs { BrowserTab, css, wait }
-import ./helpers { open_game, proceed }
+import ./helpers { open_game, take_step }
 
 with test_tabs
 
@@ -38,7 +38,7 @@ test "circling faster swirls harder, and letting go finishes the swirl" {
   set_time_limit(120s)
   (time_a_side, strength) = each((350ms, "2"), (100ms, "7"))
   tab = open_game()
-  proceed(tab)
+  take_step(tab)
   go_round(tab, 8, time_a_side)
   expect tab.value("How hard to swirl") == strength and tab.is_visible("Swirl the tray")
   tab.pointer_up()
@@ -48,7 +48,7 @@ test "circling faster swirls harder, and letting go finishes the swirl" {
 
 test "a nudge of the tray does nothing" {
   tab = open_game()
-  proceed(tab)
+  take_step(tab)
   go_round(tab, 2, 50ms)
   tab.pointer_up()
   expect tab.is_visible("Swirl the tray") and tab.value("How hard to swirl") == "5"
@@ -56,7 +56,7 @@ test "a nudge of the tray does nothing" {
 
 test "a swirl that's finished by the keyboard isn't finished again by letting go" {
   tab = open_game()
-  proceed(tab)
+  take_step(tab)
   go_round(tab, 8, 100ms)
   tab.press_in(css("#proceed"), "enter")
   tab.pointer_up()
@@ -65,15 +65,15 @@ test "a swirl that's finished by the keyboard isn't finished again by letting go
 
 test "dragging the stick sets the depth, but not once the seed is up" {
   tab = open_game()
-  proceed(tab)
-  proceed(tab)
+  take_step(tab)
+  take_step(tab)
   point(tab, 112.0, 100.0)
   tab.pointer_down()
   expect tab.value("How deep to sow") == "0"
   point(tab, 112.0, 385.0)
   tab.pointer_up()
   expect tab.value("How deep to sow") == "6"
-  proceed(tab)
+  take_step(tab)
   point(tab, 112.0, 240.0)
   tab.pointer_down()
   tab.pointer_up()

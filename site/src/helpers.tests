@@ -1,10 +1,14 @@
 // What the page tests share.
+import json
 import test_tabs { BrowserTab, css, open_blank_tab }
+import ./rules/diary { Diary }
+import ./rules/habits { Habits }
 
-// Every frame draws the whole patch, so the tests run few of them.
-pub fn open_game() -> BrowserTab {
+// Opens garden 7, after these seasons. Every frame draws the whole patch, so the tests run few.
+pub fn open_game(seasons: List<Habits> = []) -> BrowserTab {
   tab = open_blank_tab()
   tab.set_frame_rate(2)
+  tab.store(:local, "garden", json.encode(Diary { number: 7, seasons }))
   tab.visit("/")
   tab
 }
@@ -17,7 +21,11 @@ pub fn news(tab: BrowserTab) -> Text { tab.texts(css(".news")).join("") }
 pub fn heading(tab: BrowserTab) -> Text { tab.texts(css(".panel h2")).join("") }
 
 // Takes the scene's step, without waiting for it to play out.
-pub fn proceed(tab: BrowserTab) {
+pub fn take_step(tab: BrowserTab) {
   tab.click(css("#proceed"))
   if tab.is_visible("Skip ahead") { tab.click("Skip ahead") }
+}
+
+pub fn play_season(tab: BrowserTab) {
+  for _ in 0..4 { take_step(tab) }
 }

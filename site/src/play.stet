@@ -1,17 +1,20 @@
 // The game's state, and everything that changes it.
+import storage
+import ./rules/diary { Diary }
 import ./rules/garden { Garden }
 import ./rules/habits { Habits }
 import ./rules/harvest
 import ./rules/scene { Scene }
 
-pub var garden = Garden(u32(Random.below(1_000_000_000)))
-pub var habits = Habits {}
+live saved = storage.slot<Diary?>("garden", none, on.outside_change: take_up(saved_garden()))
+
+pub var garden = saved_garden()
+pub var habits = last_habits(@garden)
 pub var scene = Scene.field
 
-// How much of the scene's step has played out, from 0 to 1, or none if it hasn't been begun.
-pub var progress: F64? = none
-
-pub live is_working = @progress is not none
+// Whether the scene's step is playing out, and how much of it has, from 0 to 1.
+pub var is_working = false
+pub var progress = 0.0
 
 // Once a step has begun, its habit is as settled as it will be in the next scene.
 pub live settled_as = if @is_working { @scene.next() } else { @scene }
@@ -31,7 +34,7 @@ pub fn proceed() {
   if @is_working or @scene == :spring or prefers_stillness() {
     next_scene()
   } else {
-    @progress = 0.0
+    @is_working = true
   }
 }
 
@@ -39,9 +42,35 @@ pub fn prefers_stillness() -> Bool { Window.matches_media("(prefers-reduced-moti
 
 fn next_scene() {
   // A season in which nothing came up isn't kept, so its field comes round again.
-  if @scene == :spring { _ = @garden.play(@habits) }
-  @scene = @scene.next()
-  @progress = none
+  if @scene == :spring { _ = close_season() }
+  show(@scene.next())
+}
+
+fn show(next: Scene) {
+  @scene = next
+  @is_working = false
+  @progress = 0.0
+}
+
+fn close_season() -> Bool {
+  if not @garden.play(@habits) { return false }
+  @saved.set(Diary.of(@garden))
+  true
+}
+
+fn wild_garden() -> Garden { Garden(u32(Random.below(1_000_000_000))) }
+fn saved_garden() -> Garden { @saved.value?.replay() else wild_garden() }
+fn last_habits(of: Garden) -> Habits { of.records.last()?.habits else Habits {} }
+
+fn take_up(other: Garden) {
+  @garden = other
+  @habits = last_habits(other)
+  show(:field)
+}
+
+pub fn start_over() {
+  take_up(wild_garden())
+  @saved.set(Diary.of(@garden))
 }
 
 const step_milliseconds = 3600.0

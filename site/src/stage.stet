@@ -61,7 +61,7 @@ fn draw(pen: Pen) {
     habits: play.habits,
     season: play.season,
     day: @day,
-    progress: play.progress else 0.0,
+    progress: play.progress,
     seconds: @seconds,
     tray_offset: hand.tray_offset,
     tray_spin: hand.tray_spin,

@@ -1,4 +1,5 @@
 // The four things that the gardener decides. None of them names a plant or a seed.
+import json { Json }
 
 pub const first_day = 1
 pub const last_day = 30
@@ -14,3 +15,5 @@ pub type Swirl = Int where 0 <= it <= hardest_swirl
 pub type Depth = Int where 0 <= it <= deepest
 
 pub data Habits { day: Day = 18, tool: Tool = :cut, swirl: Swirl = 5, depth: Depth = 3 }
+pub Habits is Json
+pub Tool is Json
