@@ -1,5 +1,6 @@
 import widgets/dialog
 import ./count { SeedCount }
+import ./ending { Ending }
 import ./panel { Panel }
 import ./play
 import ./stage
@@ -36,7 +37,7 @@ view Page() {
         <stage.Picture/>
         <SeedCount/>
       </div>
-      <Panel/>
+      if play.garden.is_finished() { <Ending on.restart={offer_new_patch()}/> } else { <Panel/> }
     </div>
     <dialog.ConfirmDialog/>
   </main>

@@ -15,11 +15,30 @@ pub view Panel() {
         value={play.garden.records.size}
       ></progress>
     </header>
-    <p class="news" role="status">{story.news(play.scene, play.habits, play.outcomes)}</p>
+    <p class="news" role="status">
+      if play.is_repeating {
+        "The seasons go by, each the same as the last. You can change a habit as they do."
+      } else {
+        {story.news(play.scene, play.habits, play.outcomes)}
+      }
+    </p>
     <HarvestHabits/>
     <SwirlHabit/>
     <DepthHabit/>
-    <button class="primary" id="proceed" on.click={play.proceed()}>{next_move()}</button>
+    <button class="primary" id="proceed" disabled={play.is_repeating} on.click={play.proceed()}>
+      {next_move()}
+    </button>
+    <button
+      id="repeat"
+      disabled={play.is_bare}
+      on.click={if play.is_repeating { play.stop_repeating() } else { play.start_repeating() }}
+    >
+      if play.is_repeating {
+        "Stop here"
+      } else {
+        "Keep these habits through season {play.garden.next_pressing()}"
+      }
+    </button>
   </section>
 }
 

@@ -16,6 +16,9 @@ pub var scene = Scene.field
 pub var is_working = false
 pub var progress = 0.0
 
+// Whether the seasons are going by on their own.
+pub var is_repeating = false
+
 // Once a step has begun, its habit is as settled as it will be in the next scene.
 pub live settled_as = if @is_working { @scene.next() } else { @scene }
 
@@ -31,6 +34,7 @@ pub fn choose(wanted: Habits) { @habits = @settled_as.revise(@habits, wanted) }
 
 // Begins the scene's step. If that's already playing out, this skips to its end.
 pub fn proceed() {
+  if @is_repeating or @garden.is_finished() { return }
   if @is_working or @scene == :spring or prefers_stillness() {
     next_scene()
   } else {
@@ -65,6 +69,7 @@ fn last_habits(of: Garden) -> Habits { of.records.last()?.habits else Habits {} 
 fn take_up(other: Garden) {
   @garden = other
   @habits = last_habits(other)
+  @is_repeating = false
   show(:field)
 }
 
@@ -87,4 +92,29 @@ task play_out_step {
   }
 
   next_scene()
+}
+
+// Lets the seasons go by with the habits as they are, until the next specimen is pressed.
+pub fn start_repeating() {
+  if @garden.is_finished() { return }
+  @is_repeating = true
+  repeat_season()
+}
+
+pub fn stop_repeating() { @is_repeating = false }
+
+fn repeat_season() {
+  pressing = @garden.next_pressing()
+  has_come_up = close_season()
+  show(if has_come_up { :field } else { :spring })
+  if not has_come_up or @garden.records.size == pressing { stop_repeating() }
+}
+
+task repeat_seasons {
+  run while @is_repeating
+
+  loop {
+    await sleep(400ms)
+    repeat_season()
+  }
 }

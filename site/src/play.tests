@@ -1,5 +1,5 @@
-import test_tabs { wait }
-import ./helpers { counts, heading, open_game, play_season, take_step }
+import test_tabs { css, wait }
+import ./helpers { counts, heading, news, open_game, play_season, take_step }
 
 with test_tabs
 
@@ -41,4 +41,41 @@ test "a new patch asks first, and lasts through a reload" {
   before = counts(tab)
   tab.reload()
   expect heading(tab) == "Season 1 of 100" and counts(tab) == before
+}
+
+test "keeping the habits stops at the next pressing, and gives what playing by hand would" {
+  tab = open_game(seasons: List.filled(7, Habits {}))
+  take_step(tab)
+  tab.click("Keep these habits through season 10")
+  wait(3s)
+  expect heading(tab) == "Season 11 of 100"
+  expect tab.is_visible("Keep these habits through season 20")
+  by_hand = Diary { number: 7, seasons: List.filled(10, Habits {}) }.replay()
+  expect counts(tab)[0] == by_hand.plants.size * 14
+}
+
+test "the seasons can be stopped, and a habit changed as they go by" {
+  tab = open_game()
+  tab.click("Keep these habits through season 10")
+  tab.click("Beat with a stick")
+  wait(500ms)
+  expect tab.is_disabled("Beat the heads")
+  tab.click("Stop here")
+  wait(2s)
+  expect heading(tab) == "Season 3 of 100"
+  tab.reload()
+  expect tab.is_visible("Beat the heads")
+}
+
+test "habits that would kill the patch stop the seasons, and that one can be tried again" {
+  tab = open_game()
+  tab.type("When to harvest", "1")
+  tab.type("How hard to swirl", "10")
+  tab.type("How deep to sow", "8")
+  tab.click("Keep these habits through season 10")
+  wait(3s)
+  expect news(tab).starts_with("Nothing came up.") and tab.is_disabled(css("#repeat"))
+  failed = heading(tab)
+  tab.click("Try this season again")
+  expect heading(tab) == failed and not tab.is_disabled("When to harvest")
 }

@@ -33,7 +33,8 @@ fn pass_time(elapsed: F64) {
   if not is_still { @seconds += elapsed }
 
   // The picture catches up at once if the harvest begins before the sun has arrived.
-  reach = if is_still or play.is_working { F64.infinity() } else { days_a_second * elapsed }
+  is_hurried = is_still or play.is_working or play.is_repeating
+  reach = if is_hurried { F64.infinity() } else { days_a_second * elapsed }
   @day = if play.scene == :field {
     F64(play.habits.day).clamp(@day - reach, @day + reach)
   } else {
@@ -82,7 +83,15 @@ table describe(scene: Scene) -> Str {
   :spring => "A cut through the soil in spring"
 }
 
-table hint(scene: Scene) -> Str? {
+live hint = if play.is_working or play.is_repeating {
+  none
+} else if play.garden.is_finished() {
+  some("Drag the sun, and see how much still falls")
+} else {
+  gesture(play.scene)
+}
+
+table gesture(scene: Scene) -> Str? {
   :field  => "Drag the sun to choose your day"
   :tray   => "Drag the tray in circles, then let go"
   :soil   => "Drag the stick up or down"
@@ -104,6 +113,6 @@ pub view Picture() {
       on.pointerup={hand.release(event)}
       on.pointercancel={hand.cancel(event)}
     ></canvas>
-    if not play.is_working and hint(play.scene) is some(words) { <p class="hint">{words}</p> }
+    if @hint is some(words) { <p class="hint">{words}</p> }
   </div>
 }

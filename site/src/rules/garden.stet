@@ -8,6 +8,9 @@ import ./seed { Seed, step_count }
 
 pub const season_count = 100
 
+// A specimen is pressed whenever this many more seasons are over.
+pub const seasons_per_pressing = 10
+
 const wild_plants = 90
 
 // `number` decides all of a garden's luck, so the same habits always give the same garden.
@@ -40,6 +43,10 @@ pub fn Garden.new(number: u32) -> Garden {
 }
 
 pub fn Garden.is_finished(self) -> Bool { @records.size == season_count }
+
+pub fn Garden.next_pressing(self) -> Int {
+  (@records.size / seasons_per_pressing + 1) * seasons_per_pressing
+}
 
 // The plants that came up from a season's sowing. Season 0 is the wild grass.
 pub fn Garden.tally_after(self, season: Int) -> Tally {

@@ -1,0 +1,51 @@
+// What takes the panel's place after the hundredth season.
+import ./play
+import ./rules/garden { Garden, season_count }
+import ./rules/verdict { Verdict, mean_milligrams, percent_shed }
+
+table title(verdict: Verdict) -> Str {
+  :crop           => "You’ve made a crop"
+  :tame_but_thin  => "Tame, but a thin living"
+  :plump_but_wild => "A fat wild grass"
+  :wild           => "Still a wild grass"
+}
+
+table moral(verdict: Verdict) -> Str {
+  :crop           => "It stands plump on the stalk and waits for someone to come. You only ever meant to get supper."
+  :tame_but_thin  => "It waits on the stalk for you, but its seed is still small. A harder swirl or a deeper furrow would have fattened it."
+  :plump_but_wild => "Its seed is plump, but it still scatters it. A sickle, or a later harvest, would have favored heads that hold on."
+  :wild           => "It could get along without you. Cut it late, swirl hard and sow deep, and it would be another story."
+}
+
+pub view Ending(on.restart) {
+  live records = play.garden.records
+  live verdict = Verdict.of(play.garden.tally_after(@records.size))
+  live wild_crop = Garden(play.garden.number).crop()
+  live crop = play.garden.crop()
+
+  <section class="ending" id="ending" tabindex="-1" autofocus aria-label="The end">
+    <p class="when">"After {season_count} seasons"</p>
+    <h2>{title(@verdict)}</h2>
+    <p>{moral(@verdict)}</p>
+    <dl>
+      <Figure label="Seed that falls by day 30">
+        "{percent_shed(@wild_crop)}% → {percent_shed(@crop)}%"
+      </Figure>
+      <Figure label="Weight of a seed">
+        "{mean_milligrams(@wild_crop)} → {mean_milligrams(@crop)} mg"
+      </Figure>
+      <Figure label="Bowls of porridge a year">
+        "{@records.first()?.bowls else 0} → {@records.last()?.bowls else 0}"
+      </Figure>
+      <Figure label="Seeds counted">
+        {@records.sum(record => record.ledger.total()).with_commas()}
+      </Figure>
+      <Figure label="Parents you chose">"0"</Figure>
+    </dl>
+    <button class="primary" on.click={on.restart()}>"Try other habits on a new patch"</button>
+  </section>
+}
+
+view Figure(label: Str, children: view()) {
+  <div><dt>{label}</dt><dd>children()</dd></div>
+}

@@ -1,0 +1,36 @@
+import test_tabs { css, wait }
+import ./helpers { heading, open_game, play_season }
+import ./rules/diary { Diary }
+import ./rules/habits { Habits }
+
+with test_tabs
+
+const farming = Habits { day: 24, tool: :cut, swirl: 8, depth: 6 }
+
+test "the hundredth season ends the game, with figures from the first and the last" {
+  tab = open_game(seasons: List.filled(99, farming))
+  expect heading(tab) == "Season 100 of 100"
+  play_season(tab)
+  expect tab.is_visible("You’ve made a crop") and tab.count(css("#proceed")) == 0
+
+  finished = Diary { number: 7, seasons: List.filled(100, farming) }.replay()
+  (first, last) = (Garden(7).crop(), finished.crop())
+  expect tab.texts(css(".ending dd")) == [
+    "{percent_shed(first)}% → {percent_shed(last)}%",
+    "{mean_milligrams(first)} → {mean_milligrams(last)} mg",
+    "{finished.records[0].bowls} → {finished.records[99].bowls}",
+    finished.records.sum(record => record.crop().seeds).with_commas(),
+    "0",
+  ]
+
+  tab.click("Try other habits on a new patch")
+  tab.click("Start again")
+  expect heading(tab) == "Season 1 of 100"
+}
+
+test "a century of beating early leaves a wild grass" {
+  tab = open_game(seasons: List.filled(97, Habits { day: 10, tool: :beat, swirl: 0, depth: 0 }))
+  tab.click("Keep these habits through season 100")
+  wait(3s)
+  expect tab.is_visible("Still a wild grass")
+}
