@@ -1,6 +1,7 @@
 import widgets/dialog
 import ./count { SeedCount }
 import ./ending { Ending }
+import ./herbarium { Herbarium }
 import ./panel { Panel }
 import ./play
 import ./stage
@@ -39,6 +40,7 @@ view Page() {
       </div>
       if play.garden.is_finished() { <Ending on.restart={offer_new_patch()}/> } else { <Panel/> }
     </div>
+    <Herbarium/>
     <dialog.ConfirmDialog/>
   </main>
 }

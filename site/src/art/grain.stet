@@ -1,6 +1,7 @@
 // How traits look. The field, the tray and the pressed specimens all draw their seeds from here.
 import browser
 import ../rules/genes { Genes, Trait, genes_per_trait }
+import ../rules/record { Tally, point }
 import ./paint { Color, Pen, Point, line, oval, rgb }
 
 // Each trait, from 0 to 1.
@@ -20,6 +21,10 @@ pub fn Look.of(inherited: Genes) -> Look {
   Look.from(trait => F64(inherited.score(trait)) / F64(genes_per_trait))
 }
 
+pub fn Look.average(plants: Tally) -> Look {
+  Look.from(trait => F64(plants.level(trait)) / F64(100 * point))
+}
+
 pub const unripe = rgb(96.0, 152.0, 60.0)
 
 // A thick coat is dark, and a thin one lets the gold show.
@@ -30,8 +35,8 @@ pub fn Look.half_width(self) -> F64 { 1.1 + 2.0 * @plumpness }
 pub fn Look.bristle_length(self) -> F64 { 24.0 * @bristles * @bristles }
 
 // A loose head is long and open, and a tight one is short and close.
-pub fn Look.spacing(self) -> F64 { 4.0 - 1.1 * @grip }
-pub fn Look.splay(self) -> F64 { 0.56 - 0.2 * @grip }
+pub fn Look.spacing(self) -> F64 { 4.0 - 0.5 * @grip }
+pub fn Look.splay(self) -> F64 { 0.6 - 0.1 * @grip }
 
 // `base` is where the seed joins its head, and `angle` is the way that it points.
 pub fn draw(pen: Pen, look: Look, base: Point, angle: F64, scale: F64, color: Str) {
@@ -42,4 +47,9 @@ pub fn draw(pen: Pen, look: Look, base: Point, angle: F64, scale: F64, color: St
   }
 
   oval(pen, base.step(angle, length), look.half_width() * scale, length, color, turn: angle)
+
+  // Without an edge, plump seeds of one color would run together.
+  pen.stroke_style = "rgb(70 38 16 / 0.55)"
+  pen.line_width = 0.4 * scale
+  pen.stroke()
 }

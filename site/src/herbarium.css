@@ -1,0 +1,37 @@
+.herbarium {
+  display: grid;
+  grid-template-columns: repeat(11, minmax(102px, 1fr));
+  gap: 7px;
+  margin: 10px -4px 0;
+  padding: 4px 4px 8px;
+  overflow-x: auto;
+}
+
+.sheet, .blank {
+  display: flex;
+  flex-direction: column;
+  align-items: center;
+  justify-content: flex-start;
+  gap: 0;
+  padding: 2px 3px 6px;
+  border-radius: 3px;
+  font-size: 0.85rem;
+  line-height: 1.15;
+  text-align: center;
+  white-space: normal;
+}
+
+.sheet { border: 1px solid var(--rule); background: var(--sheet); box-shadow: 0 1px 3px rgb(80 55 20 / 0.18) }
+.blank { justify-content: center; gap: 6px; border: 1px dashed #c9b58c; color: var(--faint-ink) }
+canvas { display: block; width: 100%; height: auto; aspect-ratio: 200 / 260 }
+
+.title { margin: 2px 0; color: var(--faint-ink); font-size: 0.68rem; letter-spacing: 0.08em; text-transform: uppercase }
+i { color: var(--faint-ink) }
+
+@media (prefers-reduced-motion: no-preference) {
+  .sheet { animation: press 0.6s ease-out }
+}
+
+@keyframes press {
+  from { opacity: 0; transform: translateY(-14px) rotate(-4deg) }
+}

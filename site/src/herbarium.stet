@@ -1,0 +1,68 @@
+// The row of pressed specimens. Each is labeled with the most that changed since the one before.
+import browser
+import ./art/grain { Look }
+import ./art/pressed
+import ./play
+import ./rules/balance { change_between }
+import ./rules/cause { cause_of, most_changed }
+import ./rules/garden { season_count, seasons_per_pressing }
+import ./rules/record { Tally }
+import ./words
+
+pub view Herbarium() {
+  <section class="herbarium" aria-label="Pressed specimens">
+    for season in 0..=season_count by seasons_per_pressing {
+      if season <= play.garden.records.size {
+        <Sheet season={season}/>
+      } else {
+        <Blank season={season}/>
+      }
+    }
+  </section>
+}
+
+pub fn sheet_title(season: Int) -> Text {
+  if season == 0 { "Wild" } else { "Season {season}" }
+}
+
+view Sheet(season: Int) {
+  <div class="sheet">
+    <Specimen plants={play.garden.tally_after(season)}/>
+    <span class="title">{sheet_title(season)}</span>
+    if season == 0 {
+      <b>"Hillside grass"</b>
+      <i>"as you found it"</i>
+    } else {
+      from = season - seasons_per_pressing
+      trait = most_changed(play.garden.records[from..season])
+      change = change_between(play.garden, from, season, trait)
+      <b>{words.what_changed(trait, change)}</b>
+      <i>{words.by_what(change, cause_of(play.garden.records[from..season], trait))}</i>
+    }
+  </div>
+}
+
+view Blank(season: Int) {
+  <div class="blank">
+    <span class="title">{sheet_title(season)}</span>
+    if season == play.garden.next_pressing() { <i>"Your next specimen is pressed here"</i> }
+  </div>
+}
+
+// A canvas is painted once, so its key gives other plants a new one.
+pub view Specimen(plants: Tally) {
+  <canvas
+    key="{plants.seeds} {plants.scores.map(score => "{score}").join(" ")}"
+    aria-hidden="true"
+    on.mount={paint(element, plants)}
+  ></canvas>
+}
+
+fn paint(canvas: HTMLCanvasElement, plants: Tally) {
+  pen = canvas.get_context("2d") else return
+  scale = max(F64(canvas.client_width), 100.0) * max(window.device_pixel_ratio, 2.0) / pressed.width
+  canvas.width = (pressed.width * scale).to_int_clamped(1, 2000)
+  canvas.height = (pressed.height * scale).to_int_clamped(1, 2600)
+  pen.scale(scale, scale)
+  pressed.draw(pen, Look.average(plants))
+}

@@ -1,0 +1,26 @@
+import test_tabs { BrowserTab, css }
+import ./helpers { open_game, play_season }
+import ./rules/habits { Habits }
+
+with test_tabs
+
+fn labels(tab: BrowserTab) -> List<Text> {
+  causes = tab.texts(css(".sheet i"))
+  changes = tab.texts(css(".sheet b"))
+  List.filled_by(changes.size, i => "{changes[i]} {causes[i]}")
+}
+
+test "a specimen is pressed as the tenth season ends, and names the habit that changed it" {
+  // Most of the seed is still green on day 6, and only the rest can be sown.
+  tab = open_game(seasons: List.filled(9, Habits { day: 6, tool: :beat, swirl: 1, depth: 2 }))
+  expect labels(tab) == ["Hillside grass as you found it"]
+  play_season(tab)
+  expect labels(tab)[1..] == ["Earlier ripening by harvesting early"]
+}
+
+test "each specimen's label is about its own ten seasons" {
+  cutting = List.filled(10, Habits { day: 16, tool: :cut, swirl: 0, depth: 2 })
+  beating = List.filled(10, Habits { day: 16, tool: :beat, swirl: 0, depth: 2 })
+  tab = open_game(seasons: cutting + beating)
+  expect labels(tab)[1..] == ["Tighter heads by cutting", "Looser heads by beating"]
+}
