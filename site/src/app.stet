@@ -2,6 +2,7 @@ import widgets/dialog
 import ./count { SeedCount }
 import ./ending { Ending }
 import ./herbarium { Herbarium }
+import ./notebook { Notebook }
 import ./panel { Panel }
 import ./play
 import ./stage
@@ -41,6 +42,7 @@ view Page() {
       if play.garden.is_finished() { <Ending on.restart={offer_new_patch()}/> } else { <Panel/> }
     </div>
     <Herbarium/>
+    <Notebook/>
     <dialog.ConfirmDialog/>
   </main>
 }

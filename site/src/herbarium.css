@@ -35,3 +35,5 @@ i { color: var(--faint-ink) }
 @keyframes press {
   from { opacity: 0; transform: translateY(-14px) rotate(-4deg) }
 }
+[aria-pressed="true"] { border-color: var(--rust); box-shadow: 0 0 0 1.5px var(--rust) }
+button:hover { background: #fffdf6 }

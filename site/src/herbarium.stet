@@ -3,6 +3,7 @@ import browser
 import ./art/grain { Look }
 import ./art/pressed
 import ./play
+import ./reading
 import ./rules/balance { change_between }
 import ./rules/cause { cause_of, most_changed }
 import ./rules/garden { season_count, seasons_per_pressing }
@@ -26,7 +27,7 @@ pub fn sheet_title(season: Int) -> Text {
 }
 
 view Sheet(season: Int) {
-  <div class="sheet">
+  <button class="sheet plain" aria-pressed={reading.to == season} on.click={open_at(season)}>
     <Specimen plants={play.garden.tally_after(season)}/>
     <span class="title">{sheet_title(season)}</span>
     if season == 0 {
@@ -39,14 +40,31 @@ view Sheet(season: Int) {
       <b>{words.what_changed(trait, change)}</b>
       <i>{words.by_what(change, cause_of(play.garden.records[from..season], trait))}</i>
     }
-  </div>
+  </button>
 }
 
 view Blank(season: Int) {
-  <div class="blank">
-    <span class="title">{sheet_title(season)}</span>
-    if season == play.garden.next_pressing() { <i>"Your next specimen is pressed here"</i> }
-  </div>
+  live done = play.garden.records.size
+
+  if season != play.garden.next_pressing() {
+    <div class="blank"><span class="title">{sheet_title(season)}</span></div>
+  } else if @done % seasons_per_pressing == 0 {
+    <div class="blank">
+      <span class="title">{sheet_title(season)}</span>
+      <i>"Your next specimen is pressed here"</i>
+    </div>
+  } else {
+    <button class="blank plain" aria-pressed={reading.to == @done} on.click={open_at(none)}>
+      <span class="title">{sheet_title(season)}</span>
+      <i>"{(season - @done).with_noun("season", "seasons")} to go"</i>
+      <u>"Look so far"</u>
+    </button>
+  }
+}
+
+fn open_at(season: Int?) {
+  reading.pick(season)
+  Window.scroll_into_view("notebook-top")
 }
 
 // A canvas is painted once, so its key gives other plants a new one.

@@ -1,0 +1,113 @@
+import test_tabs { BrowserTab, css, wait }
+import ./helpers { open_game, play_season }
+import ./rules/garden { Garden }
+import ./rules/habits { Habits }
+import ./rules/harvest { Outcome }
+import ./rules/seed { End }
+
+with test_tabs
+
+// The ends that each step deals out, written here apart from the rules' own table.
+const lost_in: List<List<End>> = [
+  [:shed, :green],
+  [:spilled, :clung],
+  [:blown],
+  [:supper],
+  [:pecked, :asleep, :smothered],
+]
+
+// Follows the seeds themselves through garden 7, in floats, and without its records.
+fn shifts_by_hand(played: [Habits], from: Int, trait: Trait) -> List<F64> {
+  var patch = Garden(7), shifts = List.filled(5, 0.0)
+  for season, each_habits in played {
+    var left = harvest.handle(patch.crop(), each_habits)
+    for step, ends in lost_in {
+      before = mean(left, trait)
+      left.retain(outcome => not ends.has(outcome.end))
+      if season >= from { shifts[step] += mean(left, trait) - before }
+    }
+
+    expect patch.play(each_habits)
+  }
+
+  shifts
+}
+
+fn mean(outcomes: [Outcome], trait: Trait) -> F64 {
+  F64(outcomes.sum(outcome => outcome.seed.genes.score(trait))) * 12.5 / F64(outcomes.size)
+}
+
+fn read_number(text: Str) -> F64 { text.replace("−", "-").to_float() else panic("not a number") }
+
+// A figure is shown to a tenth, and each season's levels are cut to a thousandth.
+fn check_cards(tab: BrowserTab, played: [Habits], from: Int) {
+  slack = 0.05 + 0.001 * F64(played.size - from)
+  for trait in Trait.all {
+    card = ".trait-{trait.name}"
+    expected = shifts_by_hand(played, from, trait)
+    shown = tab.texts(css("{card} dd")).map(read_number)
+    expect shown.size == 5
+    for step in 0..5 { expect (shown[step] - expected[step]).abs() <= slack }
+
+    furthest = [0, 1, 2, 3, 4].max_by(step => expected[step].abs()) else panic("no steps")
+    name = ["Timing", "Gathering", "Swirling", "Scooping", "Sowing"][furthest]
+    expect tab.texts(css("{card} .named dt")) == [name]
+    expect tab.texts(css("{card} .why"))[0].starts_with("{name} shifted it most")
+
+    levels = tab.texts(css("{card} .levels"))[0].split_text(" → ").list().map(read_number)
+    expect (levels[1] - levels[0] - expected.sum()).abs() <= 0.102
+  }
+}
+
+fn title(tab: BrowserTab) -> Text { tab.texts(css(".notebook h2"))[0] }
+
+const two_ways = List.filled(10, Habits { day: 25, swirl: 8, depth: 6 })
+  + List.filled(13, Habits { day: 10, tool: :beat, swirl: 2, depth: 0 })
+
+test "each card's bars, levels and named step are those of the seeds themselves" {
+  set_time_limit(120s)
+  tab = open_game(seasons: two_ways)
+  expect title(tab) == "What changed in seasons 21 to 23"
+  check_cards(tab, two_ways, 20)
+  tab.click(css(".sheet:nth-child(3)"))
+  expect title(tab) == "What changed in seasons 11 to 20"
+  check_cards(tab, two_ways[..20], 10)
+  tab.click("Since the wild")
+  expect title(tab) == "What changed in seasons 1 to 20"
+  check_cards(tab, two_ways[..20], 0)
+  tab.click(css("button.blank"))
+  expect title(tab) == "What changed in seasons 1 to 23"
+}
+
+test "a trait's line has a point for the wild grass and for each season" {
+  tab = open_game(seasons: two_ways[..2])
+  tab.click("Since the wild")
+  line = (tab.attribute(css(".trait-coat polyline"), "points") else "").words().list()
+  heights = line[1..].map(corner => 100.0 - read_number(corner.cut(',').1 else ""))
+  levels = tab.texts(css(".trait-coat .levels"))[0].split_text(" → ").list().map(read_number)
+  expect line[1..].map(corner => corner.cut(',').0) == ["0", "1", "2"]
+  expect (heights[0] - levels[0]).abs() < 0.11 and (heights[2] - levels[1]).abs() < 0.11
+}
+
+test "the notebook starts at the wild grass, and follows the first season" {
+  tab = open_game()
+  expect title(tab) == "The wild grass" and tab.count(css(".cards dd")) == 0
+  play_season(tab)
+  expect title(tab) == "What changed in season 1"
+  outcomes = harvest.handle(Garden(7).crop(), Habits {})
+  left = List.filled_by(6, steps => outcomes.count(each => each.end.steps_survived >= steps))
+  expect tab.texts(css(".funnel")) == [
+    "1,260 seeds → {left[1]} ripe → {left[2]} gathered → {left[3]} left in the tray → 120 scooped → {left[5]} came up",
+  ]
+}
+
+test "a new patch closes the notebook's page on the old one" {
+  tab = open_game(seasons: two_ways)
+  tab.click(css(".sheet:nth-child(3)"))
+  tab.click("New patch")
+  tab.click("Start again")
+  expect title(tab) == "The wild grass"
+  tab.click("Keep these habits through season 10")
+  wait(5s)
+  expect title(tab) == "What changed in seasons 1 to 10"
+}

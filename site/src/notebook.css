@@ -1,0 +1,8 @@
+.notebook { position: relative; margin-top: 14px }
+
+/* Picking a specimen scrolls this into view, which shows the first cards and keeps the row in sight. */
+.scroll-mark { position: absolute; top: 0; width: 1px; height: min(400px, 50vh) }
+
+header { display: flex; flex-wrap: wrap; align-items: center; justify-content: space-between; gap: 8px; margin-bottom: 10px }
+h2 { margin: 0; font-size: 1.4rem }
+.segmented { background: rgb(120 85 30 / 0.12) }
