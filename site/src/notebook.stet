@@ -1,6 +1,8 @@
 // The notebook under the specimens.
+import widgets/tabs
 import ./changes { Changes }
-import ./reading
+import ./ledger { SeedLedger }
+import ./reading { Leaf }
 
 live title = if reading.to == 0 {
   "The wild grass"
@@ -13,13 +15,27 @@ live title = if reading.to == 0 {
 pub view Notebook() {
   <section class="notebook" aria-label="Notebook">
     <div id="notebook-top" class="scroll-mark"></div>
-    <header>
-      <h2>{@title}</h2>
-      <div class="segmented" role="group" aria-label="What to compare with">
-        <button aria-pressed={not reading.is_since_wild} on.click={reading.compare_with_wild(false)}>"Since the specimen before"</button>
-        <button aria-pressed={reading.is_since_wild} on.click={reading.compare_with_wild(true)}>"Since the wild"</button>
-      </div>
-    </header>
-    <Changes/>
+    <tabs.Tabs id="notebook" aria-label="Notebook" items={Leaf.all} selected={reading.leaf} on.select={reading.turn_to(value)}>
+      view label(leaf) { if leaf == :changes { "What changed" } else { "Seed ledger" } }
+    </tabs.Tabs>
+    <tabs.Panel id="notebook">
+      match reading.leaf {
+        :changes => {
+          <header><h2>{@title}</h2> if reading.to > 0 { <Comparison/> }</header>
+          <Changes/>
+        }
+        :ledger => {
+          <header><h2>"Every seed is dropped, blown away, eaten or sown"</h2></header>
+          <SeedLedger/>
+        }
+      }
+    </tabs.Panel>
   </section>
+}
+
+view Comparison() {
+  <div class="segmented" role="group" aria-label="What to compare with">
+    <button aria-pressed={not reading.is_since_wild} on.click={reading.compare_with_wild(false)}>"Since the specimen before"</button>
+    <button aria-pressed={reading.is_since_wild} on.click={reading.compare_with_wild(true)}>"Since the wild"</button>
+  </div>
 }

@@ -1,6 +1,10 @@
-// Which seasons the notebook is open at.
+// Which leaf and which seasons the notebook is open at.
 import ./play
 import ./rules/garden { seasons_per_pressing }
+
+pub type Leaf = changes | ledger
+
+pub var leaf = Leaf.changes
 
 // The season of the specimen that was picked, or none to keep up with the patch.
 var picked: Int? = none
@@ -11,7 +15,12 @@ pub var is_since_wild = false
 pub live to = min(@picked else play.garden.records.size, play.garden.records.size)
 pub live from = if @is_since_wild { 0 } else { max(@to - 1, 0) / seasons_per_pressing * seasons_per_pressing }
 
-pub fn pick(season: Int?) { @picked = season }
+pub fn pick(season: Int?) {
+  @picked = season
+  @leaf = :changes
+}
+
+pub fn turn_to(other: Leaf) { @leaf = other }
 pub fn compare_with_wild(is_on: Bool) { @is_since_wild = is_on }
 
 // A new specimen opens the notebook at itself, and the last one opens it at the whole century.

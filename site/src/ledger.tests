@@ -1,0 +1,44 @@
+import test_tabs { css }
+import ./helpers { counts, number, open_game, take_step }
+import ./rules/garden { Garden }
+import ./rules/habits { Habits }
+import ./rules/harvest { count_of }
+
+with test_tabs
+
+test "the running count and the ledger put each seed under its own fate" {
+  tab = open_game()
+  tab.click("Seed ledger")
+  expect tab.is_visible("Finish a season, and its seeds will be counted here.")
+  tab.click("Beat with a stick")
+  tab.type("How deep to sow", "2")
+  seeds = harvest.handle(Garden(7).crop(), Habits { tool: :beat, depth: 2 })
+  (shed, blown) = (count_of(seeds, :shed), count_of(seeds, :blown))
+  (supper, pecked) = (count_of(seeds, :supper), count_of(seeds, :pecked))
+  left_on_stalks = count_of(seeds, :green) + count_of(seeds, :clung)
+  eaten = left_on_stalks + supper + pecked
+  expect [shed, blown, supper, pecked, left_on_stalks].all(count => count > 0)
+
+  expect counts(tab) == [1260, shed, 0, 0, 0, 1260 - shed]
+  take_step(tab)
+  expect counts(tab) == [1260, shed, 0, left_on_stalks, 0, blown + supper + 120]
+  take_step(tab)
+  expect counts(tab) == [1260, shed, blown, left_on_stalks + supper, 0, 120]
+  take_step(tab)
+  expect counts(tab) == [1260, shed, blown, eaten, 120 - pecked, 0]
+  take_step(tab)
+
+  cells = tab.texts(css(".ledger tbody tr > *"))
+  milligrams = seeds.filter(each => each.end == :supper).sum(each => each.seed.milligrams())
+  expect cells[..2] == ["1", "day 18, beat, swirl 5, 2 cm"]
+  expect cells[2..].map(number)
+    == [1260, shed, blown, eaten, 120 - pecked, count_of(seeds, :sprouted), milligrams * 8 / 5000]
+}
+
+test "the newest season comes first, and picking a specimen turns back to what changed" {
+  tab = open_game(seasons: List.filled(3, Habits {}))
+  tab.click("Seed ledger")
+  expect tab.texts(css(".ledger tbody tr > :first-child")) == ["3", "2", "1"]
+  tab.click(css(".sheet"))
+  expect tab.is_visible("The wild grass")
+}
