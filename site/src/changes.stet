@@ -89,7 +89,7 @@ view TraitCard(trait: Trait) {
         }
       </dl>
       <p>
-        <b>"{words.what_changed(trait, @change)} {words.by_what(@change, @strongest)}"</b>
+        <b>"{words.what_changed(trait, @change)} {words.by_what(trait, @change, @strongest)}"</b>
         <span class="why">{words.explain(trait, @change, @strongest)}</span>
       </p>
     }

@@ -19,8 +19,8 @@ test "a specimen is pressed as the tenth season ends, and names the habit that c
 }
 
 test "each specimen's label is about its own ten seasons" {
-  cutting = List.filled(10, Habits { day: 16, tool: :cut, swirl: 0, depth: 2 })
-  beating = List.filled(10, Habits { day: 16, tool: :beat, swirl: 0, depth: 2 })
+  cutting = List.filled(10, Habits { day: 18, tool: :cut, swirl: 0, depth: 2 })
+  beating = List.filled(10, Habits { day: 18, tool: :beat, swirl: 0, depth: 2 })
   tab = open_game(seasons: cutting + beating)
   expect labels(tab)[1..] == ["Tighter heads by cutting", "Looser heads by beating"]
 }

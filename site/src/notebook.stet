@@ -15,13 +15,23 @@ live title = if reading.to == 0 {
 pub view Notebook() {
   <section class="notebook" aria-label="Notebook">
     <div id="notebook-top" class="scroll-mark"></div>
-    <tabs.Tabs id="notebook" aria-label="Notebook" items={Leaf.all} selected={reading.leaf} on.select={reading.turn_to(value)}>
-      view label(leaf) { if leaf == :changes { "What changed" } else { "Seed ledger" } }
+    <tabs.Tabs
+      id="notebook"
+      aria-label="Notebook"
+      items={Leaf.all}
+      selected={reading.leaf}
+      on.select={reading.turn_to(value)}
+    >
+      view label(leaf) {
+        if leaf == :changes { "What changed" } else { "Seed ledger" }
+      }
     </tabs.Tabs>
     <tabs.Panel id="notebook">
       match reading.leaf {
         :changes => {
-          <header><h2>{@title}</h2> if reading.to > 0 { <Comparison/> }</header>
+          <header>
+            <h2>{@title}</h2> if reading.to > 0 { <Comparison/> }
+          </header>
           <Changes/>
         }
         :ledger => {
@@ -35,7 +45,11 @@ pub view Notebook() {
 
 view Comparison() {
   <div class="segmented" role="group" aria-label="What to compare with">
-    <button aria-pressed={not reading.is_since_wild} on.click={reading.compare_with_wild(false)}>"Since the specimen before"</button>
-    <button aria-pressed={reading.is_since_wild} on.click={reading.compare_with_wild(true)}>"Since the wild"</button>
+    <button aria-pressed={not reading.is_since_wild} on.click={reading.compare_with_wild(false)}>
+      "Since the specimen before"
+    </button>
+    <button aria-pressed={reading.is_since_wild} on.click={reading.compare_with_wild(true)}>
+      "Since the wild"
+    </button>
   </div>
 }

@@ -13,7 +13,12 @@ pub var is_since_wild = false
 
 // The notebook compares the plants after season `from` with those after season `to`.
 pub live to = min(@picked else play.garden.records.size, play.garden.records.size)
-pub live from = if @is_since_wild { 0 } else { max(@to - 1, 0) / seasons_per_pressing * seasons_per_pressing }
+
+pub live from = if @is_since_wild {
+  0
+} else {
+  max(@to - 1, 0) / seasons_per_pressing * seasons_per_pressing
+}
 
 pub fn pick(season: Int?) {
   @picked = season

@@ -19,6 +19,8 @@ fn field_news(habits: Habits, outcomes: [Outcome]) -> Text {
   ripe = survivors(outcomes, 1).size
   advice = if ripe < scoop_size {
     "That won’t fill your scoop for sowing."
+  } else if habits.day > 20 and count_of(outcomes, :shed) * 20 < outcomes.size {
+    "It waits for you now, as it never used to."
   } else {
     "Come early and it’s green, come late and it’s on the ground."
   }

@@ -33,3 +33,11 @@ test "a poor harvest is warned of, and an empty one is told plainly" {
   expect news(:soil, Habits {}, empty) == "There’s nothing to eat, and nothing to sow."
   expect news(:spring, Habits {}, empty).starts_with("Nothing came up.")
 }
+
+test "a grass that keeps its seed late into the summer is remarked on" {
+  tame = crop([(:shed, 9), (:sprouted, 191)])
+  expect news(:field, Habits { day: 21 }, tame)
+    .ends_with("It waits for you now, as it never used to.")
+  expect news(:field, Habits { day: 20 }, tame).ends_with("on the ground.")
+  expect news(:field, Habits { day: 21 }, tame + crop([(:shed, 2)])).ends_with("on the ground.")
+}

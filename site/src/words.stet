@@ -50,20 +50,26 @@ table habit(manner: Manner) -> Str {
   :gentle    => "swirling gently"
   :steady    => "swirling steadily"
   :hard      => "swirling hard"
-  :blind     => "the luck of the scoop"
+  :blind     => "scooping"
   :shallow   => "sowing shallow"
   :middling  => "sowing fairly deep"
   :deep      => "sowing deep"
 }
 
+fn is_slight(change: Int) -> Bool { change.abs() < point }
+
 pub fn what_changed(trait: Trait, change: Int) -> Str {
-  if change == 0 { "No change" } else { direction(trait, change > 0) }
+  if is_slight(change) { "Little change" } else { direction(trait, change > 0) }
 }
 
 // The strongest step is always the one that's named, even if the others together overcame it.
-pub fn by_what(change: Int, strongest: Cause?) -> Text {
+pub fn by_what(trait: Trait, change: Int, strongest: Cause?) -> Text {
   found = strongest else return ""
-  link = if is_overcome(change, found) { "in spite of" } else { "by" }
+  link = if is_slight(change) or is_overcome(change, found) { "in spite of" } else { "by" }
+  if reason(found.manner, trait, found.shift > 0) is none {
+    return "{link} luck in the {step_name(found.manner.step).lower_ascii()}"
+  }
+
   "{link} {habit(found.manner)}"
 }
 
@@ -72,27 +78,35 @@ fn is_overcome(change: Int, found: Cause) -> Bool {
 }
 
 // How a habit can move a trait one way. Any other shift is down to which seeds it happened to take.
-table reason(manner: Manner, trait: Trait, is_rise: Bool) -> Str {
-  :early or :midsummer or :late  | :grip      | true  => "Loose seed fell before you came, so it never reached the basket."
-  :early or :midsummer or :late  | :lateness  | true  => "Early seed had longer to fall before you came."
-  :early or :midsummer or :late  | :lateness  | false => "Late seed was still green when you came."
-  :cutting                       | :grip      | true  => "The sickle shook loose seed to the ground. What held on came home."
-  :beating                       | :grip      | false => "Only loose seed fell into the basket. What held on was left for the birds."
-  :gentle or :steady or :hard    | :plumpness | true  => "Light seed blew away with the husks."
-  :gentle or :steady or :hard    | :bristles  | false => "The wind caught the seeds with the longest bristles."
-  :shallow                       | :plumpness | false => "The birds took the fattest seed."
-  :shallow                       | :bristles  | true  => "The birds left the bristly seed alone."
-  :shallow                       | :coat      | true  => "The birds went for the thinnest coats."
-  :shallow or :middling or :deep | :plumpness | true  => "Small seed ran out of strength before it reached the light."
-  :shallow or :middling or :deep | :coat      | false => "Seed with a thick coat slept on, and bore nothing."
-  :blind                         | _          | _     => "The scoop is blind, but a small sample is never quite like the heap."
-  _                              | _          | _     => "That was luck in which seeds got through."
+fn reason(manner: Manner, trait: Trait, is_rise: Bool) -> Str? {
+  match (manner, trait, is_rise) {
+    (:early | :midsummer | :late, :grip, true) =>
+      "Loose seed fell before you came, so it never reached the basket."
+    (:early | :midsummer | :late, :lateness, true) =>
+      "Early seed had longer to fall before you came."
+    (:early | :midsummer, :lateness, false) => "Late seed was still green when you came."
+    (:cutting, :grip, true) => "The sickle shook loose seed to the ground. What held on came home."
+    (:beating, :grip, false) =>
+      "Only loose seed fell into the basket. What held on was left for the birds."
+    (:gentle | :steady | :hard, :plumpness, true) => "Light seed blew away with the husks."
+    (:gentle | :steady | :hard, :bristles, false) =>
+      "The wind caught the seeds with the longest bristles."
+    (:shallow, :plumpness, false) => "The birds took the fattest seed."
+    (:shallow, :bristles, true) => "The birds went for the smoothest seed."
+    (:shallow, :coat, true) => "The birds went for the thinnest coats."
+    (:middling | :deep, :plumpness, true) =>
+      "Small seed ran out of strength before it reached the light."
+    (:shallow | :middling | :deep, :coat, false) =>
+      "Seed with a thick coat slept on, and bore nothing."
+    else => none
+  }
 }
 
 pub fn explain(trait: Trait, change: Int, strongest: Cause?) -> Text {
   found = strongest else return "No step shifted it."
   but = if is_overcome(change, found) { ", but the other steps together undid that" } else { "" }
-  "{step_name(found.manner.step)} shifted it most{but}. {reason(found.manner, trait, found.shift > 0)}"
+  how = reason(found.manner, trait, found.shift > 0) else "It was chance which seeds got through."
+  "{step_name(found.manner.step)} shifted it most{but}. {how}"
 }
 
 // A level or a shift, to a tenth of a point.

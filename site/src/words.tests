@@ -1,16 +1,24 @@
+fn label(trait: Trait, change: Int, manner: Manner, shift: Int) -> Text {
+  "{what_changed(trait, change)} {by_what(trait, change, Cause { manner, shift })}"
+}
+
 test "a habit is credited only with a change that went its way" {
-  cutting = Cause { manner: :cutting, shift: 4000 }
-  expect "{what_changed(:grip, 3000)} {by_what(3000, cutting)}" == "Tighter heads by cutting"
-  expect "{what_changed(:grip, -1)} {by_what(-1, cutting)}" == "Looser heads in spite of cutting"
-  expect "{what_changed(:grip, 0)} {by_what(0, cutting)}" == "No change in spite of cutting"
-  expect by_what(0, none) == ""
+  expect label(:grip, 1000, :cutting, 4000) == "Tighter heads by cutting"
+  expect label(:grip, -1000, :cutting, 4000) == "Looser heads in spite of cutting"
+  expect label(:grip, 999, :cutting, 4000) == "Little change in spite of cutting"
+  expect by_what(:grip, 0, none) == ""
+}
+
+test "a step that has no liking for a trait is still named, but as luck" {
+  expect label(:lateness, -2300, :middling, -6300) == "Earlier ripening by luck in the sowing"
+  expect label(:coat, 2000, :blind, 3000) == "Thicker coats by luck in the scooping"
 }
 
 test "a reason is given only where the habit could have done it" {
   expect explain(:bristles, -900, Cause { manner: :hard, shift: -700 })
     == "Swirling shifted it most. The wind caught the seeds with the longest bristles."
   expect explain(:grip, -900, Cause { manner: :hard, shift: 700 })
-    == "Swirling shifted it most, but the other steps together undid that. That was luck in which seeds got through."
+    == "Swirling shifted it most, but the other steps together undid that. It was chance which seeds got through."
   expect explain(:grip, 0, none) == "No step shifted it."
 }
 

@@ -35,7 +35,10 @@ fn draw_head(pen: Pen, look: Look, neck: Point, lean: F64) {
     if slot < held {
       draw_seed(pen, look, joint, angle)
     } else {
-      lying = at(100.0 + side * (56.0 + 26.0 * scatter(slot, 31)), 246.0 - 17.0 * F64(seeds_per_head - 1 - slot))
+      lying = at(
+        100.0 + side * (56.0 + 26.0 * scatter(slot, 31)),
+        246.0 - 17.0 * F64(seeds_per_head - 1 - slot),
+      )
       draw_seed(pen, look, lying, scatter(slot, 32) - 0.5)
     }
   }
@@ -46,5 +49,12 @@ fn draw_seed(pen: Pen, look: Look, base: Point, angle: F64) {
   grain.draw(pen, look, base, angle, scale, (look.color() * 0.7).css())
   oval(pen, base.step(angle, length), breadth - 0.9, length - 0.9, look.color().css(), turn: angle)
   shine = look.color().mix(rgb(255.0, 244.0, 208.0), 0.4).css()
-  oval(pen, base.step(angle - 0.14, length * 1.1), breadth * 0.28, length * 0.55, shine, turn: angle)
+  oval(
+    pen,
+    base.step(angle - 0.14, length * 1.1),
+    breadth * 0.28,
+    length * 0.55,
+    shine,
+    turn: angle,
+  )
 }

@@ -11,7 +11,8 @@ test "cutting late, swirling hard and sowing deep makes a crop" {
 
   // A patch this small loses a few genes by chance, so a trait often stops short of the limit.
   expect points(garden, :grip) > 85 and points(garden, :plumpness) >= 75
-  expect points(garden, :bristles) < 40 and points(garden, :coat) < 40
+  expect points(garden, :bristles) < 40
+  expect points(garden, :coat) <= garden.wild.level(:coat) / 1000 - 30
   expect garden.records[99].bowls > 5 * garden.records[0].bowls
 }
 

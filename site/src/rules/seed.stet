@@ -95,7 +95,7 @@ pub fn Seed.is_pecked_at(self, depth: Depth) -> Bool {
 pub fn Seed.lost_to_sowing(self, depth: Depth) -> End? {
   if @is_pecked_at(depth) { return :pecked }
   if @luck.waking < @genes.score(:coat) * (10 + 5 * depth) { return :asleep }
-  if @luck.climbing < max(depth - 1, 0) * 10 * @lightness() { :smothered } else { none }
+  if @luck.climbing < max(depth - 2, 0) * 13 * @lightness() { :smothered } else { none }
 }
 
 // What the seed was lost to on its way to the clean heap, or none if it gets there.
