@@ -15,6 +15,13 @@
   --ink: #33261a;
   --faint-ink: #6b5a44;
   --rust: #8a4b1f;
+  --background: light-dark(#fcf7ea, #1c1712);
+  --card: light-dark(#fcf7ea, #1c1712);
+  --popover: light-dark(#fcf7ea, #1c1712);
+  --secondary: light-dark(#f2e6c9, #2a231a);
+  --muted: light-dark(#f2e6c9, #2a231a);
+  --accent: light-dark(#f2e6c9, #2a231a);
+  --border: #d9c9a8;
 }
 
 html, body { background: var(--paper); color: var(--ink) }
@@ -36,4 +43,19 @@ main { max-width: 1320px; margin: 0 auto; padding: 12px 24px 48px }
   box-shadow: 0 2px 10px rgb(80 55 20 / 0.1);
 }
 
-.view { border-right: 1px solid var(--rule) }
+.view { display: flex; flex-direction: column; border-right: 1px solid var(--rule) }
+
+/* On a narrow screen the controls come straight after the picture, so both can be seen at once. */
+@media (max-width: 960px) {
+  main { padding: 8px 10px 32px }
+  .garden { grid-template-columns: minmax(0, 1fr) }
+  .view { display: contents }
+  .view > :last-child { order: 1; border-top: 1px solid var(--rule) }
+}
+
+@media (max-width: 600px) {
+  .masthead { flex-wrap: nowrap; align-items: start; gap: 0 }
+  .masthead h1 { font-size: 1.45rem }
+  .masthead hgroup p { font-size: 0.9rem; line-height: 1.25 }
+  .masthead button { flex: none }
+}

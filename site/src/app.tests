@@ -1,6 +1,8 @@
 import test_tabs { css, wait }
 import ./helpers { counts, heading, news, open_game, take_step }
 
+import ./rules/habits { Habits }
+
 with test_tabs
 
 test "every seed is counted in each scene, and the seedlings bear the next crop" {
@@ -48,4 +50,14 @@ test "a step that's skipped doesn't cut the next one short" {
   expect tab.is_visible("Skip ahead")
   wait(2s)
   expect tab.is_visible("Sow the scoop")
+}
+
+test "the page fits a phone, with the picture and the main button on its first screen" {
+  tab = open_game(seasons: List.filled(20, Habits {}))
+  tab.resize(375, 800)
+  expect not tab.overflows_horizontally(css("html"))
+  button = tab.bounding_box(css("#proceed"))
+  expect button.y + button.height <= 800.0
+  tab.click("Seed ledger")
+  expect not tab.overflows_horizontally(css("html"))
 }

@@ -14,9 +14,9 @@ p { margin: 0; line-height: 1.35 }
 b, .why { display: block }
 .why, .funnel { color: var(--faint-ink) }
 
-.plants { justify-content: space-between }
-.pair { display: flex; justify-content: center; gap: 12px }
-figure { flex: 0 1 165px; margin: 0 }
+.pair { display: flex; justify-content: center; gap: 12px; margin: auto 0 }
+figure { flex: 0 1 135px; min-width: 0; margin: 0 }
+.plants figure { flex-basis: 160px }
 figcaption { margin: 2px 0 0; color: var(--faint-ink); font-size: 0.75rem; letter-spacing: 0.08em; text-align: center; text-transform: uppercase }
 
 header { display: flex; align-items: baseline; justify-content: space-between }

@@ -1,5 +1,6 @@
 // The notebook's page on what changed: a card for each trait, with each step's share in it.
-import ./herbarium { Specimen, sheet_title }
+import ./art/grain { Look }
+import ./herbarium { sheet_title }
 import ./play
 import ./reading
 import ./rules/balance { change_between }
@@ -8,6 +9,7 @@ import ./rules/garden { season_count }
 import ./rules/genes { Trait }
 import ./rules/record { Record, point }
 import ./rules/seed { Step }
+import ./specimen { Specimen }
 import ./words
 
 live seasons: List<Record> = play.garden.records[reading.from..reading.to]
@@ -42,8 +44,8 @@ view BeforeAndAfter() {
     </div>
     if reading.to == 0 {
       <p>
-        "This is the average plant in the wild patch. Each of its five traits is scored from 0 to 100. "
-        "Play a season, and these pages will show which of your steps moved them."
+        "The average plant that you found. Its five traits are scored from 0 to 100, and each "
+        "season’s counts will show which step moved them."
       </p>
     } else {
       <p class="funnel">
@@ -58,7 +60,7 @@ view BeforeAndAfter() {
 
 view Plant(season: Int) {
   <figure>
-    <Specimen plants={play.garden.tally_after(season)}/>
+    <Specimen look={Look.average(play.garden.tally_after(season))}/>
     <figcaption>{sheet_title(season)}</figcaption>
   </figure>
 }
@@ -75,10 +77,11 @@ view TraitCard(trait: Trait) {
         {words.points(level_after(reading.to, trait))}
       </span>
     </header>
-    <History trait={trait}/>
     if reading.to == 0 {
+      <Extremes trait={trait}/>
       <p>{words.in_the_wild(trait)}</p>
     } else {
+      <History trait={trait}/>
       <dl>
         for step in Step.all {
           <Bar
@@ -94,6 +97,18 @@ view TraitCard(trait: Trait) {
       </p>
     }
   </article>
+}
+
+// The wild plant as it would be with none of a trait's genes, and with all of them.
+view Extremes(trait: Trait) {
+  <div class="pair">
+    for level in [0, 100] {
+      <figure>
+        <Specimen look={Look.average(play.garden.wild).having(trait, F64(level) / 100.0)}/>
+        <figcaption>"At {level}"</figcaption>
+      </figure>
+    }
+  </div>
 }
 
 fn level_after(season: Int, trait: Trait) -> Int { play.garden.tally_after(season).level(trait) }

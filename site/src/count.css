@@ -4,6 +4,7 @@
 .fate-sown { --swatch: #5d8c3e }
 .held { --swatch: #e5bb55 }
 
+.count { margin: auto 0 }
 .bar { display: flex; height: 8px; margin: 10px 18px 0; overflow: hidden; border-radius: 4px }
 .bar span { background: var(--swatch); transition: flex-grow 0.4s }
 
@@ -17,6 +18,6 @@ dl div[class] dt::before { content: ""; display: inline-block; width: 9px; heigh
   dl div { flex-direction: column; gap: 0 }
 }
 
-@media (max-width: 600px) {
+@media (max-width: 600px), (960px < width <= 1100px) {
   dl { grid-template-columns: repeat(3, 1fr) }
 }

@@ -1,10 +1,9 @@
 .herbarium {
   display: grid;
-  grid-template-columns: repeat(11, minmax(102px, 1fr));
+  grid-template-columns: repeat(11, minmax(0, 1fr));
   gap: 7px;
   margin: 10px -4px 0;
   padding: 4px 4px 8px;
-  overflow-x: auto;
 }
 
 .sheet, .blank {
@@ -23,7 +22,6 @@
 
 .sheet { border: 1px solid var(--rule); background: var(--sheet); box-shadow: 0 1px 3px rgb(80 55 20 / 0.18) }
 .blank { justify-content: center; gap: 6px; border: 1px dashed #c9b58c; color: var(--faint-ink) }
-canvas { display: block; width: 100%; height: auto; aspect-ratio: 200 / 260 }
 
 .title { margin: 2px 0; color: var(--faint-ink); font-size: 0.68rem; letter-spacing: 0.08em; text-transform: uppercase }
 i { color: var(--faint-ink) }
@@ -37,3 +35,9 @@ i { color: var(--faint-ink) }
 }
 [aria-pressed="true"] { border-color: var(--rust); box-shadow: 0 0 0 1.5px var(--rust) }
 button:hover { background: #fffdf6 }
+
+/* Where eleven won't fit, the row wraps, and shows just the next of its empty places. */
+@media (max-width: 1240px) {
+  .herbarium { grid-template-columns: repeat(auto-fill, minmax(102px, 1fr)) }
+  .blank + .blank { display: none }
+}

@@ -1,13 +1,11 @@
 // The row of pressed specimens. Each is labeled with the most that changed since the one before.
-import browser
 import ./art/grain { Look }
-import ./art/pressed
 import ./play
 import ./reading
 import ./rules/balance { change_between }
 import ./rules/cause { cause_of, most_changed }
 import ./rules/garden { season_count, seasons_per_pressing }
-import ./rules/record { Tally }
+import ./specimen { Specimen }
 import ./words
 
 pub view Herbarium() {
@@ -28,7 +26,7 @@ pub fn sheet_title(season: Int) -> Text {
 
 view Sheet(season: Int) {
   <button class="sheet plain" aria-pressed={reading.to == season} on.click={open_at(season)}>
-    <Specimen plants={play.garden.tally_after(season)}/>
+    <Specimen look={Look.average(play.garden.tally_after(season))}/>
     <span class="title">{sheet_title(season)}</span>
     if season == 0 {
       <b>"Hillside grass"</b>
@@ -65,22 +63,4 @@ view Blank(season: Int) {
 fn open_at(season: Int?) {
   reading.pick(season)
   Window.scroll_into_view("notebook-top")
-}
-
-// A canvas is painted once, so its key gives other plants a new one.
-pub view Specimen(plants: Tally) {
-  <canvas
-    key="{plants.seeds} {plants.scores.map(score => "{score}").join(" ")}"
-    aria-hidden="true"
-    on.mount={paint(element, plants)}
-  ></canvas>
-}
-
-fn paint(canvas: HTMLCanvasElement, plants: Tally) {
-  pen = canvas.get_context("2d") else return
-  scale = max(F64(canvas.client_width), 100.0) * max(window.device_pixel_ratio, 2.0) / pressed.width
-  canvas.width = (pressed.width * scale).to_int_clamped(1, 2000)
-  canvas.height = (pressed.height * scale).to_int_clamped(1, 2600)
-  pen.scale(scale, scale)
-  pressed.draw(pen, Look.average(plants))
 }

@@ -3,6 +3,6 @@
 /* Picking a specimen scrolls this into view, which shows the first cards and keeps the row in sight. */
 .scroll-mark { position: absolute; top: 0; width: 1px; height: min(400px, 50vh) }
 
-header { display: flex; flex-wrap: wrap; align-items: center; justify-content: space-between; gap: 8px; margin-bottom: 10px }
+header { display: flex; flex-wrap: wrap; align-items: center; justify-content: space-between; gap: 8px; min-height: 36px; margin: 12px 0 10px }
 h2 { margin: 0; font-size: 1.4rem }
 .segmented { background: rgb(120 85 30 / 0.12) }
