@@ -18,9 +18,9 @@
   --background: light-dark(#fcf7ea, #1c1712);
   --card: light-dark(#fcf7ea, #1c1712);
   --popover: light-dark(#fcf7ea, #1c1712);
-  --secondary: light-dark(#f2e6c9, #2a231a);
-  --muted: light-dark(#f2e6c9, #2a231a);
-  --accent: light-dark(#f2e6c9, #2a231a);
+  --secondary: light-dark(#f4e9cf, #2a231a);
+  --muted: light-dark(#f4e9cf, #2a231a);
+  --accent: light-dark(#f4e9cf, #2a231a);
   --border: #d9c9a8;
 }
 

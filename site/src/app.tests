@@ -61,3 +61,10 @@ test "the page fits a phone, with the picture and the main button on its first s
   tab.click("Seed ledger")
   expect not tab.overflows_horizontally(css("html"))
 }
+
+test "clicking about at random breaks nothing" {
+  set_time_limit(180s)
+  tab = open_game(seasons: List.filled(8, Habits {}))
+  tab.run_random_steps(60)
+  expect counts(tab)[1..].sum() == counts(tab)[0]
+}

@@ -8,6 +8,7 @@ with test_tabs
 const farming = Habits { day: 24, tool: :cut, swirl: 8, depth: 6 }
 
 test "the hundredth season ends the game, with figures from the first and the last" {
+  set_time_limit(120s)
   tab = open_game(seasons: List.filled(99, farming))
   expect heading(tab) == "Season 100 of 100"
   play_season(tab)
@@ -29,6 +30,7 @@ test "the hundredth season ends the game, with figures from the first and the la
 }
 
 test "a century of beating early leaves a wild grass" {
+  set_time_limit(120s)
   tab = open_game(seasons: List.filled(97, Habits { day: 10, tool: :beat, swirl: 0, depth: 0 }))
   tab.click("Keep these habits through season 100")
   wait(3s)

@@ -79,3 +79,13 @@ test "dragging the stick sets the depth, but not once the seed is up" {
   tab.pointer_up()
   expect tab.value("How deep to sow") == "6"
 }
+
+test "a second finger is ignored, and a touch that's interrupted changes nothing" {
+  tab = open_game(has_touch: true)
+  right = tab.bounding_box(css("#stage")).width - 5.0
+  tab.finger_down(css("#stage"), right, 100.0)
+  tab.finger_down(css("#stage"), 5.0, 100.0, finger: 2)
+  expect tab.value("When to harvest") == "30"
+  tab.cancel_touch()
+  expect tab.value("When to harvest") == "18"
+}

@@ -24,3 +24,24 @@ test "each specimen's label is about its own ten seasons" {
   tab = open_game(seasons: cutting + beating)
   expect labels(tab)[1..] == ["Tighter heads by cutting", "Looser heads by beating"]
 }
+
+// The mean red of the seed up one side of a specimen's head. A thin, golden coat has the most.
+fn redness(tab: BrowserTab, canvas: Str) -> Int {
+  box = tab.bounding_box(css(canvas))
+  places = List.filled_by(
+    8,
+    i => tab.color_at(css(canvas), box.width * 0.52, box.height * (0.55 + 0.02 * F64(i))),
+  )
+  places.filter(color => color.a == 255).sum(color => color.r)
+    / places.count(color => color.a == 255)
+}
+
+test "a specimen is drawn from its own season's plants, and redrawn when the notebook turns" {
+  set_time_limit(120s)
+  tab = open_game(seasons: List.filled(70, Habits { day: 24, swirl: 8, depth: 8 }))
+  wild = redness(tab, ".sheet:nth-child(1) canvas")
+  expect redness(tab, ".sheet:nth-child(8) canvas") > wild + 30
+  before = redness(tab, ".plants figure:first-child canvas")
+  tab.click("Since the wild")
+  expect redness(tab, ".plants figure:first-child canvas") < before - 30
+}
