@@ -39,7 +39,6 @@ proof fn seasons_join(garden: Garden, from: Int, to: Int, trait: Trait) {
   if from < to {
     seasons_join(garden, from, to - 1, trait)
     crop_has_same_level(garden.records[to - 1].crop(), garden.tally_after(to - 1), trait)
-    prove garden.records[from..to] == garden.records[from..to - 1] + [garden.records[to - 1]]
   }
 }
 

@@ -140,7 +140,4 @@ proof fn gene_is_inherited(
   claim if harvest.survivors(outcomes, step_count).any(plant => plant.has(trait, gene)) {
     plants.any(plant => plant.has(trait, gene))
   }
-
-  proof count_range(crop, seed => seed.genes.has(trait, gene))
-  proof count_range(plants, plant => plant.has(trait, gene))
 }
