@@ -16,7 +16,8 @@ pub fn change_between(garden: Garden, from: Int, to: Int, trait: Trait) -> Int {
 // The share of the trait's eight genes that are on, in thousandths of a percent.
 spec fn level(tally: Tally, trait: Trait) -> Int { tally.score(trait) * 12_500 / tally.seeds }
 
-spec fn moved(records: [Record], from: Int, to: Int, trait: Trait) -> Int {
+// How far the level moved between two of each season's tallies, over all of these seasons.
+pub spec fn moved(records: [Record], from: Int, to: Int, trait: Trait) -> Int {
   require 0 <= from <= 5 and 0 <= to <= 5
 
   records.sum(record => level(record.tallies[to], trait) - level(record.tallies[from], trait))

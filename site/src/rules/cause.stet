@@ -1,4 +1,5 @@
 // Works out what changed a trait over a run of seasons, from the recorded counts alone.
+import ./balance { moved }
 import ./genes { Trait }
 import ./habits { Habits }
 import ./record { Record }
@@ -40,6 +41,8 @@ pub fn Manner.of(habits: Habits, step: Step) -> Manner {
 }
 
 pub fn total_shift(records: [Record], step: Step, trait: Trait) -> Int {
+  claim result == moved(records, Int(step), Int(step) + 1, trait)
+
   records.sum(record => record.shift(step, trait))
 }
 

@@ -2,7 +2,7 @@
 import random { Rng }
 import ./genes { Genes, Trait, genes_per_trait, seeds_per_head }
 import ./habits { Habits }
-import ./seed { End, Luck, Seed, step_count }
+import ./seed { End, Luck, Seed, Step, step_count }
 
 // This many seeds are kept from the clean heap to sow, and the household eats the rest.
 pub const scoop_size = 120
@@ -52,18 +52,27 @@ pub fn handle(crop: [Seed], habits: Habits) -> List<Outcome> {
   claim result.size == crop.size
   claim every i, outcome in result { outcome.seed == crop[i] }
 
+  // A seed gets past a step just when it got past those before it, and this one spared it.
+  claim every outcome in result {
+    got_past(outcome, :timing) == (outcome.seed.lost_to_timing(habits.day) is none)
+      and got_past(outcome, :gathering)
+        == (got_past(outcome, :timing) and outcome.seed.lost_to_gathering(habits.tool) is none)
+      and got_past(outcome, :swirling)
+        == (got_past(outcome, :gathering) and not outcome.seed.is_blown_by(habits.swirl))
+      and got_past(outcome, :sowing)
+        == (got_past(outcome, :scooping) and outcome.seed.lost_to_sowing(habits.depth) is none)
+  }
+
+  // The scoop takes the first seeds in the heap, whatever their genes.
+  claim every i, outcome in result {
+    got_past(outcome, :scooping)
+      == (got_past(outcome, :swirling)
+        and crop[..i].count(seed => seed.lost_before_heap(habits) is none) < scoop_size)
+  }
+
   // A seed that comes up has survived every step.
   claim every outcome in result {
     if outcome.end == :sprouted { survives(outcome.seed, habits) }
-  }
-
-  // The scoop takes the first seeds in the heap, whatever their genes, and each one that it takes
-  // comes up if it can.
-  claim every i, outcome in result {
-    if survives(outcome.seed, habits) {
-      (outcome.end == :sprouted)
-        == (crop[..i].count(seed => seed.lost_before_heap(habits) is none) < scoop_size)
-    }
   }
 
   claim result.count(outcome => outcome.end == :sprouted) <= scoop_size
@@ -86,6 +95,8 @@ fn end_from_heap(seed: Seed, habits: Habits, seeds_above: Int) -> End {
   if seeds_above >= scoop_size { return :supper }
   seed.lost_to_sowing(habits.depth) else :sprouted
 }
+
+spec fn got_past(outcome: Outcome, step: Step) -> Bool { outcome.end.steps_survived > Int(step) }
 
 pub spec fn survives(seed: Seed, habits: Habits) -> Bool {
   seed.lost_to_timing(habits.day) is none
