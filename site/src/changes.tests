@@ -111,3 +111,23 @@ test "a new patch closes the notebook's page on the old one" {
   wait(5s)
   expect title(tab) == "What changed in seasons 1 to 10"
 }
+
+test "a bar points the way of its shift, and is as long as it's large" {
+  tab = open_game(seasons: two_ways[..10])
+  rise = tab.bounding_box(css(".trait-grip .named .track span"))
+  fall = tab.bounding_box(css(".trait-bristles .named .track span"))
+  (risen, fallen) = (named_shift(tab, :grip), named_shift(tab, :bristles))
+  expect risen > 0.0 and fallen < 0.0
+  expect (rise.x - axis(tab, :grip)).abs() < 1.0
+  expect (fall.x + fall.width - axis(tab, :bristles)).abs() < 1.0
+  expect (rise.width * -fallen / risen - fall.width).abs() < 1.0
+}
+
+fn named_shift(tab: BrowserTab, trait: Trait) -> F64 {
+  read_number(tab.texts(css(".trait-{trait.name} .named dd"))[0])
+}
+
+fn axis(tab: BrowserTab, trait: Trait) -> F64 {
+  track = tab.bounding_box(css(".trait-{trait.name} .named .track"))
+  track.x + track.width / 2.0
+}

@@ -35,4 +35,5 @@ test "a century of beating early leaves a wild grass" {
   tab.click("Keep these habits through season 100")
   wait(3s)
   expect tab.is_visible("Still a wild grass")
+  expect tab.is_visible("What changed in seasons 1 to 100")
 }

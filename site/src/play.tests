@@ -79,3 +79,12 @@ test "habits that would kill the patch stop the seasons, and that one can be tri
   tab.click("Try this season again")
   expect heading(tab) == failed and not tab.is_disabled("When to harvest")
 }
+
+test "a new patch doesn't go on with the old one's run of seasons" {
+  tab = open_game()
+  tab.click("Keep these habits through season 10")
+  tab.click("New patch")
+  tab.click("Start again")
+  wait(2s)
+  expect heading(tab) == "Season 1 of 100"
+}
