@@ -1,5 +1,6 @@
 import test_tabs { css, wait }
 import ./helpers { counts, heading, news, open_game, play_season, take_step }
+import ./rules/samples { first_saved_diary }
 
 with test_tabs
 
@@ -21,6 +22,21 @@ test "a season that's played in another tab takes over, even in the middle of a 
   tab.store(:local, "garden", `{"number":7,"seasons":[{"tool":"beat"},{"tool":"beat"}]}`)
   wait(5s)
   expect heading(tab) == "Season 3 of 100" and tab.is_visible("Beat the heads")
+}
+
+// The rules' own tests run as native code, and this checks the code that the browser runs.
+// diary.tests says what to do if it fails.
+test "a garden that the first version saved has the ledger that it had then" {
+  tab = open_game()
+  tab.store(:local, "garden", first_saved_diary)
+  tab.reload()
+  tab.click("Seed ledger")
+  expect tab.texts(css(".ledger tbody tr > *")).chunks(9).map(cells => cells.join(" | ")) == [
+    "4 | day 21, beat, swirl 2, 2 cm | 630 | 189 | 32 | 297 | 112 | 98 | 3",
+    "3 | day 30, cut, swirl 10, 8 cm | 1372 | 1018 | 223 | 11 | 120 | 45 | 0",
+    "2 | day 9, beat, swirl 0, 0 cm | 1386 | 34 | 0 | 1248 | 104 | 98 | 2",
+    "1 | day 18, cut, swirl 5, 3 cm | 1260 | 586 | 159 | 395 | 120 | 99 | 9",
+  ]
 }
 
 test "a save that can't be read gives a wild patch" {

@@ -1,3 +1,5 @@
+import ./samples { first_saved_diary }
+
 test "a diary grows the same garden again" (number: u32, seasons: [Habits; 4]) {
   set_time_limit(120s)
   var garden = Garden(number)
@@ -7,4 +9,59 @@ test "a diary grows the same garden again" (number: u32, seasons: [Habits; 4]) {
 
 test "a diary that runs on too long stops at the hundredth season" {
   expect Diary { number: 1, seasons: List.filled(103, Habits {}) }.replay().records.size == 100
+}
+
+test "a diary stops at a season in which nothing comes up, and doesn't skip it" {
+  ruinous = Habits { day: 1, swirl: 10, depth: 8 }
+  expect Diary { number: 7, seasons: [ruinous, ruinous, Habits {}] }.replay().records.size == 1
+}
+
+// The figures below were taken from the first version that saved gardens. If one of these tests
+// fails, players' saved gardens have changed. So don't update a figure: keep the old odds and the
+// old order of random draws for the diaries that were saved with them.
+
+test "a diary that the first version saved is read, grown and written as it was then" {
+  garden = json.decode<Diary>(first_saved_diary).replay()
+  expect json.encode(Diary.of(garden)) == first_saved_diary
+  expect garden.wild.scores == [146, 162, 575, 554, 355]
+  expect garden.records.map(record => record.seedlings().scores) == [
+    [186, 192, 637, 609, 393],
+    [172, 179, 634, 605, 367],
+    [98, 94, 287, 281, 174],
+    [208, 214, 607, 608, 400],
+  ]
+}
+
+// Habits that wander over both tools, every swirl and depth, and each day from the fourth.
+fn wandering(season: Int) -> Habits {
+  Habits {
+    day: 4 + (14 + 7 * season) % 27,
+    tool: if season % 4 == 0 { :beat } else { :cut },
+    swirl: 3 * season % 11,
+    depth: 5 * season % 9,
+  }
+}
+
+// Boils the standing plants and every season's counts down to one number.
+fn fingerprint(garden: Garden) -> Int {
+  var figures = garden.plants.flat_map(plant => plant.bytes.map(byte => Int(byte)))
+  for record in garden.records {
+    ledger = record.ledger
+    figures.extend([ledger.dropped, ledger.blown_away, ledger.eaten, ledger.sown, record.bowls])
+    for tally in record.tallies {
+      figures.push(tally.seeds)
+      figures.extend(tally.scores)
+    }
+  }
+
+  var print = 0
+  for figure in figures { print = (print * 31_337 + figure) % 1_000_000_007 }
+  print
+}
+
+test "a saved century grows the garden that it did in the first version" {
+  set_time_limit(120s)
+  (number, print) = each((0, 321_543_084), (7, 992_260_529), (999_999_999, 133_217_937))
+  garden = Diary { number: u32(number), seasons: List.filled_by(100, wandering) }.replay()
+  expect garden.records.size == 100 and fingerprint(garden) == print
 }

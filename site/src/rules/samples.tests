@@ -1,4 +1,4 @@
-// Seeds made to order, for the tests of the rules.
+// Seeds made to order, and a saved diary, for the tests.
 import ./genes { Genes, Score }
 import ./habits { Habits }
 import ./harvest { Outcome }
@@ -36,3 +36,10 @@ pub fn outcome(end: End, genes: Genes) -> Outcome { Outcome { seed: seed_with(ge
 pub fn season_of(habits: Habits, seeds: [(End, Score)]) -> Record {
   Record.of(habits, seeds.map(((end, grip)) => outcome(end, genes_with(grip: grip))))
 }
+
+// This is just as the first version of the page saved it.
+pub const first_saved_diary = `{"number":987654321,"seasons":[`
+  + `{"day":18,"tool":"cut","swirl":5,"depth":3},`
+  + `{"day":9,"tool":"beat","swirl":0,"depth":0},`
+  + `{"day":30,"tool":"cut","swirl":10,"depth":8},`
+  + `{"day":21,"tool":"beat","swirl":2,"depth":2}]}`
