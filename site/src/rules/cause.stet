@@ -23,6 +23,7 @@ pub table Manner | step: Step {
 
 pub fn Manner.of(habits: Habits, step: Step) -> Manner {
   claim result.step == step
+  claim (result == :beating) == (step == :gathering and habits.tool == :beat)
 
   match step {
     :timing if habits.day <= 12 => :early
@@ -54,12 +55,21 @@ pub fn total_change(records: [Record], trait: Trait) -> Int {
     + total_shift(records, :sowing, trait)
 }
 
-// The step that shifted the trait furthest, whichever way. A tie goes to the earlier step.
+// The step that shifted the trait furthest, whichever way.
 pub fn strongest_step(records: [Record], trait: Trait) -> Step? {
   claim (result is none) == every step: Step { total_shift(records, step, trait) == 0 }
   claim if result is some(named) {
     every step: Step {
       total_shift(records, step, trait).abs() <= total_shift(records, named, trait).abs()
+    }
+  }
+
+  // A tie goes to the earlier step.
+  claim if result is some(named) {
+    every step: Step {
+      if Int(step) < Int(named) {
+        total_shift(records, step, trait).abs() < total_shift(records, named, trait).abs()
+      }
     }
   }
 
@@ -87,6 +97,21 @@ pub fn cause_of(records: [Record], trait: Trait) -> Cause? {
     any record in records { Manner.of(record.habits, cause.manner.step) == cause.manner }
   }
 
+  // No other habit for that step did more of its shifting.
+  claim if result is some(cause) {
+    every other: Manner {
+      if other.step == cause.manner.step {
+        toward(cause.shift, moved_by(records, other, trait))
+          <= toward(cause.shift, moved_by(records, cause.manner, trait))
+      }
+    }
+  }
+
+  // Nor is a habit ever blamed for a shift that it had no part in, or that it worked against.
+  claim if result is some(cause) {
+    toward(cause.shift, moved_by(records, cause.manner, trait)) > 0
+  }
+
   step = try strongest_step(records, trait)
   shift = total_shift(records, step, trait)
   used = records.map(record => Manner.of(record.habits, step))
@@ -95,10 +120,81 @@ pub fn cause_of(records: [Record], trait: Trait) -> Cause? {
     if shift > 0 { share } else { -share }
   })
 
+  proof largest_share(records, manner, trait, shift)
   Cause { manner, shift }
 }
 
+// How far a share went the way that the whole shift did.
+spec fn toward(shift: Int, share: Int) -> Int {
+  if shift > 0 { share } else { -share }
+}
+
+// How far a manner's step moved the trait, in just the seasons when it was taken in that manner.
+spec fn moved_by(records: [Record], manner: Manner, trait: Trait) -> Int {
+  step = manner.step
+  seasons = records.filter(record => Manner.of(record.habits, step) == manner)
+  moved(seasons, Int(step), Int(step) + 1, trait)
+}
+
+// A habit that wasn't used has no share, and the shares add up to the step's shift. So the largest
+// among those that were used goes the shift's way, and is the largest of all.
+proof fn largest_share(records: [Record], manner: Manner, trait: Trait, shift: Int) {
+  spec step = manner.step
+  spec largest = toward(shift, moved_by(records, manner, trait))
+
+  require shift != 0 and shift == moved(records, Int(step), Int(step) + 1, trait)
+  require every record in records {
+    toward(shift, moved_by(records, Manner.of(record.habits, step), trait)) <= largest
+  }
+
+  claim largest > 0
+  claim every other: Manner {
+    if other.step == step { toward(shift, moved_by(records, other, trait)) <= largest }
+  }
+
+  prove every other: Manner {
+    if other.step == step {
+      toward(shift, moved_by(records, other, trait)) <= max(largest, 0)
+    }
+  }
+
+  shares_add_up(records, step, trait)
+}
+
+proof fn shares_add_up(records: [Record], step: Step, trait: Trait) {
+  claim moved(records, Int(step), Int(step) + 1, trait) == match step {
+    :timing => moved_by(records, :early, trait)
+      + moved_by(records, :midsummer, trait)
+      + moved_by(records, :late, trait)
+    :gathering => moved_by(records, :beating, trait) + moved_by(records, :cutting, trait)
+    :swirling => moved_by(records, :gentle, trait)
+      + moved_by(records, :steady, trait)
+      + moved_by(records, :hard, trait)
+    :scooping => moved_by(records, :blind, trait)
+    :sowing => moved_by(records, :shallow, trait)
+      + moved_by(records, :middling, trait)
+      + moved_by(records, :deep, trait)
+  }
+
+  if records.last() is some(last) {
+    spec earlier = records[..records.size - 1]
+    spec latest = moved([last], Int(step), Int(step) + 1, trait)
+    shares_add_up(earlier, step, trait)
+    prove moved(records, Int(step), Int(step) + 1, trait)
+      == moved(earlier, Int(step), Int(step) + 1, trait) + latest
+    prove every manner: Manner {
+      if manner.step == step {
+        moved_by(records, manner, trait)
+          == moved_by(earlier, manner, trait)
+            + (if Manner.of(last.habits, step) == manner { latest } else { 0 })
+      }
+    }
+  }
+}
+
 fn shift_by_manner(records: [Record], manner: Manner, trait: Trait) -> Int {
+  claim result == moved_by(records, manner, trait)
+
   records.sum(record => {
     if Manner.of(record.habits, manner.step) == manner {
       record.shift(manner.step, trait)

@@ -25,6 +25,10 @@ pub fn Genes.has(self, trait: Trait, gene: Int) -> Bool {
 
 pub fn Genes.score(self, trait: Trait) -> Score { Int(@bytes[Int(trait)].count_ones()) }
 
+pub proof fn score_counts_genes(genes: Genes, trait: Trait) {
+  claim genes.score(trait) == [0, 1, 2, 3, 4, 5, 6, 7].count(gene => genes.has(trait, gene))
+}
+
 pub fn Genes.wild(edit rng: Rng) -> Genes {
   var bytes: [u8; 5] = [0; 5]
   for trait in Trait.all {

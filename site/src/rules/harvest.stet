@@ -2,7 +2,7 @@
 import random { Rng }
 import ./genes { Genes, Trait, genes_per_trait, seeds_per_head }
 import ./habits { Habits }
-import ./seed { End, Luck, Seed, Step, step_count }
+import ./seed { End, Fate, Luck, Seed, Step, step_count }
 
 // This many seeds are kept from the clean heap to sow, and the household eats the rest.
 pub const scoop_size = 120
@@ -70,6 +70,9 @@ pub fn handle(crop: [Seed], habits: Habits) -> List<Outcome> {
         and crop[..i].count(seed => seed.lost_before_heap(habits) is none) < scoop_size)
   }
 
+  // Each seed has the fate that goes with what befell it.
+  claim every outcome in result { outcome.end.fate == fate_of(outcome, habits) }
+
   // A seed that comes up has survived every step.
   claim every outcome in result {
     if outcome.end == :sprouted { survives(outcome.seed, habits) }
@@ -98,6 +101,21 @@ fn end_from_heap(seed: Seed, habits: Habits, seeds_above: Int) -> End {
 
 spec fn got_past(outcome: Outcome, step: Step) -> Bool { outcome.end.steps_survived > Int(step) }
 
+// Follows the seed's own story, and not the table of ends.
+spec fn fate_of(outcome: Outcome, habits: Habits) -> Fate {
+  seed = outcome.seed
+
+  // Birds eat what's left on the stalk, whether it was green or clung on under the stick.
+  if habits.day < seed.ripe_day() { return :eaten }
+  if seed.is_shed_by(habits.day) { return :dropped }
+  if not got_past(outcome, :gathering) {
+    return if habits.tool == :beat { :eaten } else { :dropped }
+  }
+
+  if seed.is_blown_by(habits.swirl) { return :blown_away }
+  if not got_past(outcome, :scooping) or seed.is_pecked_at(habits.depth) { :eaten } else { :sown }
+}
+
 pub spec fn survives(seed: Seed, habits: Habits) -> Bool {
   seed.lost_to_timing(habits.day) is none
     and seed.lost_to_gathering(habits.tool) is none
@@ -107,6 +125,12 @@ pub spec fn survives(seed: Seed, habits: Habits) -> Bool {
 
 // The genes of the seeds that are left after this many steps.
 pub fn survivors(outcomes: [Outcome], steps: Int) -> List<Genes> {
+  claim every step: Step {
+    if steps == Int(step) + 1 {
+      result == outcomes.filter(each => got_past(each, step)).map(each => each.seed.genes)
+    }
+  }
+
   claim if steps == 0 { result == outcomes.map(outcome => outcome.seed.genes) }
   claim if steps == step_count {
     result == outcomes.filter(each => each.end == :sprouted).map(each => each.seed.genes)

@@ -80,6 +80,13 @@ pub type Record {
   // Every seed is counted as dropped, blown away, eaten or sown.
   claim @ledger.total() == @tallies[0].seeds
 
+  // No step adds a seed, and the ledger agrees with the tallies.
+  claim every step in 0..step_count { @tallies[step + 1].seeds <= @tallies[step].seeds }
+  claim 0 <= @ledger.dropped <= @tallies[0].seeds - @tallies[2].seeds
+  claim @ledger.blown_away == @tallies[2].seeds - @tallies[3].seeds
+  claim @ledger.eaten >= @tallies[3].seeds - @tallies[4].seeds
+  claim @tallies[5].seeds <= @ledger.sown <= @tallies[4].seeds
+
 pub fn Record.crop(self) -> Tally { @tallies[0] }
 pub fn Record.seedlings(self) -> Tally { @tallies[step_count] }
 pub fn Record.after(self, step: Step) -> Tally { @tallies[Int(step) + 1] }
@@ -97,7 +104,24 @@ pub fn Record.of(habits: Habits, outcomes: [Outcome]) -> Record {
   }
 
   tallies = List.filled_by(step_count + 1, steps => Tally.of(survivors(outcomes, steps)))
+  proof fates_match_steps(outcomes)
   Record { habits, ledger: Ledger.of(outcomes), tallies, bowls: bowls_of_supper(habits, outcomes) }
+}
+
+proof fn fates_match_steps(outcomes: [Outcome]) {
+  claim every steps in 0..step_count { left(outcomes, steps + 1) <= left(outcomes, steps) }
+  claim with_fate(outcomes, :dropped) <= left(outcomes, 0) - left(outcomes, 2)
+  claim with_fate(outcomes, :blown_away) == left(outcomes, 2) - left(outcomes, 3)
+  claim with_fate(outcomes, :eaten) >= left(outcomes, 3) - left(outcomes, 4)
+  claim left(outcomes, 5) <= with_fate(outcomes, :sown) <= left(outcomes, 4)
+}
+
+spec fn left(outcomes: [Outcome], steps: Int) -> Int {
+  outcomes.count(each => each.end.steps_survived >= steps)
+}
+
+spec fn with_fate(outcomes: [Outcome], fate: Fate) -> Int {
+  outcomes.count(each => each.end.fate == fate)
 }
 
 // Each seed on the page stands for a handful, so it doesn't take many to fill a bowl.
