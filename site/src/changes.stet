@@ -92,8 +92,8 @@ view TraitCard(trait: Trait) {
         }
       </dl>
       <p>
-        <b>"{words.what_changed(trait, @change)} {words.by_what(trait, @change, @strongest)}"</b>
-        <span class="why">{words.explain(trait, @change, @strongest)}</span>
+        <b>"{words.what_changed(trait, @change)} {words.by_what(@change, @strongest)}"</b>
+        <span class="why">{words.explain(@change, @strongest)}</span>
       </p>
     }
   </article>

@@ -36,7 +36,7 @@ view Sheet(season: Int) {
       trait = most_changed(play.garden.records[from..season])
       change = change_between(play.garden, from, season, trait)
       <b>{words.what_changed(trait, change)}</b>
-      <i>{words.by_what(trait, change, cause_of(play.garden.records[from..season], trait))}</i>
+      <i>{words.by_what(change, cause_of(play.garden.records[from..season], trait))}</i>
     }
   </button>
 }

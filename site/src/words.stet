@@ -1,6 +1,7 @@
 // Puts a change and its cause into words.
 import ./rules/cause { Cause, Manner }
 import ./rules/genes { Trait }
+import ./rules/reason { Reason }
 import ./rules/record { point }
 import ./rules/seed { Step }
 
@@ -63,10 +64,10 @@ pub fn what_changed(trait: Trait, change: Int) -> Str {
 }
 
 // The strongest step is always the one that's named, even if the others together overcame it.
-pub fn by_what(trait: Trait, change: Int, strongest: Cause?) -> Text {
+pub fn by_what(change: Int, strongest: Cause?) -> Text {
   found = strongest else return ""
   link = if is_slight(change) or is_overcome(change, found) { "in spite of" } else { "by" }
-  if reason(found.manner, trait, found.shift > 0) is none {
+  if found.reason is none {
     return "{link} luck in the {step_name(found.manner.step).lower_ascii()}"
   }
 
@@ -77,35 +78,25 @@ fn is_overcome(change: Int, found: Cause) -> Bool {
   change == 0 or (change > 0) != (found.shift > 0)
 }
 
-// How a habit can move a trait one way. Any other shift is down to which seeds it happened to take.
-fn reason(manner: Manner, trait: Trait, is_rise: Bool) -> Str? {
-  match (manner, trait, is_rise) {
-    (:early | :midsummer | :late, :grip, true) =>
-      "Loose seed fell before you came, so it never reached the basket."
-    (:early | :midsummer | :late, :lateness, true) =>
-      "Early seed had longer to fall before you came."
-    (:early | :midsummer, :lateness, false) => "Late seed was still green when you came."
-    (:cutting, :grip, true) => "The sickle shook loose seed to the ground. What held on came home."
-    (:beating, :grip, false) =>
-      "Only loose seed fell into the basket. What held on was left for the birds."
-    (:gentle | :steady | :hard, :plumpness, true) => "Light seed blew away with the husks."
-    (:gentle | :steady | :hard, :bristles, false) =>
-      "The wind caught the seeds with the longest bristles."
-    (:shallow, :plumpness, false) => "The birds took the fattest seed."
-    (:shallow, :bristles, true) => "The birds went for the smoothest seed."
-    (:shallow, :coat, true) => "The birds went for the thinnest coats."
-    (:middling | :deep, :plumpness, true) =>
-      "Small seed ran out of strength before it reached the light."
-    (:shallow | :middling | :deep, :coat, false) =>
-      "Seed with a thick coat slept on, and bore nothing."
-    else => none
-  }
+table how_it_happened(reason: Reason) -> Str {
+  :loose_fell       => "Loose seed fell before you came, so it never reached the basket."
+  :early_fell       => "Early seed had longer to fall before you came."
+  :late_was_green   => "Late seed was still green when you came."
+  :loose_spilled    => "The sickle shook loose seed to the ground. What held on came home."
+  :tight_clung      => "Only loose seed fell into the basket. What held on was left for the birds."
+  :light_blew       => "Light seed blew away with the husks."
+  :bristly_blew     => "The wind caught the seeds with the longest bristles."
+  :plump_pecked     => "The birds took the fattest seed."
+  :smooth_pecked    => "The birds went for the smoothest seed."
+  :thin_coat_pecked => "The birds went for the thinnest coats."
+  :thick_coat_slept => "Seed with a thick coat slept on, and bore nothing."
+  :small_smothered  => "Small seed ran out of strength before it reached the light."
 }
 
-pub fn explain(trait: Trait, change: Int, strongest: Cause?) -> Text {
+pub fn explain(change: Int, strongest: Cause?) -> Text {
   found = strongest else return "No step shifted it."
   but = if is_overcome(change, found) { ", but the other steps together undid that" } else { "" }
-  how = reason(found.manner, trait, found.shift > 0) else "It was chance which seeds got through."
+  how = found.reason.map(how_it_happened) else "It was chance which seeds got through."
   "{step_name(found.manner.step)} shifted it most{but}. {how}"
 }
 

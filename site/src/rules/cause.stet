@@ -2,6 +2,7 @@
 import ./balance { moved }
 import ./genes { Trait }
 import ./habits { Habits }
+import ./reason { Reason }
 import ./record { Record }
 import ./seed { Step }
 
@@ -83,7 +84,8 @@ pub fn strongest_step(records: [Record], trait: Trait) -> Step? {
 }
 
 // `shift` is the whole step's. `manner` is the way of taking it that gave the most of that shift.
-pub data Cause { manner: Manner, shift: Int }
+// `reason` is how that habit did it, or none if it was down to which seeds it happened to take.
+pub data Cause { manner: Manner, shift: Int, reason: Reason? }
 
 pub fn cause_of(records: [Record], trait: Trait) -> Cause? {
   claim (result is none) == (strongest_step(records, trait) is none)
@@ -112,6 +114,15 @@ pub fn cause_of(records: [Record], trait: Trait) -> Cause? {
     toward(cause.shift, moved_by(records, cause.manner, trait)) > 0
   }
 
+  // A reason is given only if the habit really lost seed that way in these seasons, and that loss
+  // favors the way that the trait went. It's called luck just when there's no such reason.
+  claim if result is some(cause) {
+    match cause.reason {
+      some(given) => fits(given, records, cause, trait)
+      none => every other: Reason { not fits(other, records, cause, trait) }
+    }
+  }
+
   step = try strongest_step(records, trait)
   shift = total_shift(records, step, trait)
   used = records.map(record => Manner.of(record.habits, step))
@@ -121,7 +132,25 @@ pub fn cause_of(records: [Record], trait: Trait) -> Cause? {
   })
 
   proof largest_share(records, manner, trait, shift)
-  Cause { manner, shift }
+  Cause { manner, shift, reason: reason_for(records, manner, trait, shift > 0) }
+}
+
+fn reason_for(records: [Record], manner: Manner, trait: Trait, is_rise: Bool) -> Reason? {
+  Reason.all.first_where(each => {
+    (each.step, each.trait, each.is_rise) == (manner.step, trait, is_rise)
+      and records.any(
+        record => Manner.of(record.habits, manner.step) == manner and record.ends.has(each.loss)
+      )
+  })
+}
+
+spec fn fits(given: Reason, records: [Record], cause: Cause, trait: Trait) -> Bool {
+  given.step == cause.manner.step
+    and given.trait == trait
+    and (if given.is_rise { cause.shift > 0 } else { cause.shift < 0 })
+    and any record in records {
+      Manner.of(record.habits, given.step) == cause.manner and record.ends.has(given.loss)
+    }
 }
 
 // How far a share went the way that the whole shift did.

@@ -1,3 +1,4 @@
+import ./diary { Diary }
 import ./samples { genes_with, outcome, season_of }
 
 const cut = Habits { tool: :cut }
@@ -5,7 +6,8 @@ const beat = Habits { tool: :beat }
 
 test "the step that moved the trait is named, and not the one that took the most seeds" {
   records = [season_of(cut, [(:shed, 4), (:shed, 4), (:shed, 4), (:spilled, 2), (:sprouted, 6)])]
-  expect cause_of(records, :grip) == Cause { manner: :cutting, shift: 25_000 }
+  expect cause_of(records, :grip)
+    == Cause { manner: :cutting, shift: 25_000, reason: :loose_spilled }
 }
 
 test "the furthest shift is named even when the others outweigh it" {
@@ -17,7 +19,7 @@ test "the furthest shift is named even when the others outweigh it" {
     ]),
   ]
   expect total_change(records, :grip) == 6250
-  expect cause_of(records, :grip) == Cause { manner: :steady, shift: -18_750 }
+  expect cause_of(records, :grip) == Cause { manner: :steady, shift: -18_750, reason: none }
 }
 
 test "shifts that cancel over the seasons don't count" {
@@ -26,13 +28,37 @@ test "shifts that cancel over the seasons don't count" {
     season_of(beat, [(:clung, 8), (:sprouted, 0)]),
     season_of(cut, [(:supper, 3), (:sprouted, 4)]),
   ]
-  expect cause_of(records, :grip) == Cause { manner: :blind, shift: 6250 }
+  expect cause_of(records, :grip) == Cause { manner: :blind, shift: 6250, reason: none }
 }
 
 test "of two habits, the one that did the shifting is named, and not the commoner" {
   slight = season_of(cut, [(:spilled, 3), (:sprouted, 4)])
   records = [slight, season_of(beat, [(:clung, 8), (:sprouted, 0)]), slight]
-  expect cause_of(records, :grip) == Cause { manner: :beating, shift: -37_500 }
+  expect cause_of(records, :grip)
+    == Cause { manner: :beating, shift: -37_500, reason: :tight_clung }
+}
+
+test "a late harvest that still finds green seed is no matter of luck" {
+  set_time_limit(120s)
+
+  // The last seed ripens on day 23, and 158 were green in these ten seasons.
+  records = Diary { number: 8, seasons: List.filled(90, Habits { day: 21 }) }.replay().records
+  cause = cause_of(records[80..], :lateness) else panic("no cause")
+  expect cause.manner == :late and cause.shift < 0 and cause.reason == :late_was_green
+}
+
+test "a reason isn't given for a loss that never happened" {
+  // Nothing has fallen by day 3 in this garden, so the heads are tighter only by chance.
+  records = Diary { number: 6, seasons: [Habits { day: 3, swirl: 1 }] }.replay().records
+  expect not records[0].ends.has(:shed)
+  cause = cause_of(records, :grip) else panic("no cause")
+  expect cause.manner == :early and cause.shift > 0 and cause.reason is none
+}
+
+test "a habit isn't given the reason that belongs to another season's" {
+  early = season_of(Habits { day: 5 }, [(:green, 0), (:sprouted, 8)])
+  late = season_of(Habits { day: 25 }, [(:shed, 3), (:sprouted, 4)])
+  expect cause_of([early, late], :grip) == Cause { manner: :early, shift: 56_250, reason: none }
 }
 
 test "a tie goes to the earlier step" {

@@ -70,6 +70,15 @@ pub fn handle(crop: [Seed], habits: Habits) -> List<Outcome> {
         and crop[..i].count(seed => seed.lost_before_heap(habits) is none) < scoop_size)
   }
 
+  // A seed's end is the loss that it met at the step which stopped it.
+  claim every outcome in result {
+    every step: Step {
+      if outcome.end.steps_survived == Int(step) {
+        outcome.end == (outcome.seed.lost_to(step, habits) else :supper)
+      }
+    }
+  }
+
   // Each seed has the fate that goes with what befell it.
   claim every outcome in result { outcome.end.fate == fate_of(outcome, habits) }
 

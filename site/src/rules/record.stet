@@ -2,7 +2,7 @@
 import ./genes { Genes, Trait, genes_per_trait }
 import ./habits { Habits, Swirl }
 import ./harvest { Outcome, survivors }
-import ./seed { Fate, Step, step_count }
+import ./seed { End, Fate, Step, step_count }
 
 pub data Ledger { dropped: Int = 0, blown_away: Int = 0, eaten: Int = 0, sown: Int = 0 }
 
@@ -68,11 +68,13 @@ pub fn Tally.of(seeds: [Genes]) -> Tally {
 
 fn total_score(seeds: [Genes], trait: Trait) -> Int { seeds.sum(each => each.score(trait)) }
 
-// `tallies` has the whole crop, and then what was left of it after each step.
+// `tallies` has the whole crop, and then what was left of it after each step. `ends` has each
+// end that at least one seed met.
 pub type Record {
   pub readonly habits: Habits,
   pub readonly ledger: Ledger,
   pub readonly tallies: List<Tally>,
+  pub readonly ends: List<End>,
   pub readonly bowls: Int,
 }
   claim @tallies.size == step_count + 1
@@ -103,9 +105,20 @@ pub fn Record.of(habits: Habits, outcomes: [Outcome]) -> Record {
     result.tallies[steps] == Tally.of(survivors(outcomes, steps))
   }
 
+  claim every end: End {
+    result.ends.has(end) == outcomes.any(outcome => outcome.end == end)
+  }
+
+  ends = End.all.filter(end => outcomes.any(outcome => outcome.end == end))
   tallies = List.filled_by(step_count + 1, steps => Tally.of(survivors(outcomes, steps)))
   proof fates_match_steps(outcomes)
-  Record { habits, ledger: Ledger.of(outcomes), tallies, bowls: bowls_of_supper(habits, outcomes) }
+  Record {
+    habits,
+    ledger: Ledger.of(outcomes),
+    tallies,
+    ends,
+    bowls: bowls_of_supper(habits, outcomes),
+  }
 }
 
 proof fn fates_match_steps(outcomes: [Outcome]) {

@@ -2,6 +2,7 @@
 import ./genes { Genes, Score }
 import ./habits { Habits }
 import ./harvest { Outcome }
+import ./reason { Reason }
 import ./record { Record }
 import ./seed { End, Luck, Seed }
 
@@ -35,6 +36,29 @@ pub fn outcome(end: End, genes: Genes) -> Outcome { Outcome { seed: seed_with(ge
 // A season with these habits, whose seeds each have an end and a score for grip.
 pub fn season_of(habits: Habits, seeds: [(End, Score)]) -> Record {
   Record.of(habits, seeds.map(((end, grip)) => outcome(end, genes_with(grip: grip))))
+}
+
+// Habits under which this reason is at work, a seed that comes up, and its twin that's lost.
+pub fn pair_for(reason: Reason) -> (Habits, Seed, Seed) {
+  plain = genes_with()
+  (tight, plump) = (genes_with(grip: 8), genes_with(plumpness: 8))
+  (bristly, thick, late) = (genes_with(bristles: 8), genes_with(coat: 8), genes_with(lateness: 8))
+  (habits, luck, kept, lost) = match reason {
+    :loose_fell => (Habits { day: 25 }, Luck { ..lucky, shedding: 500 }, tight, plain)
+    :early_fell => (Habits { day: 18 }, Luck { ..lucky, shedding: 500 }, late, plain)
+    :late_was_green => (Habits { day: 5 }, lucky, plain, late)
+    :loose_spilled => (Habits { tool: :cut }, Luck { ..lucky, gathering: 200 }, tight, plain)
+    :tight_clung => (Habits { tool: :beat }, Luck { ..lucky, gathering: 200 }, plain, tight)
+    :light_blew => (Habits { swirl: 2 }, Luck { ..lucky, wind: 30 }, plump, plain)
+    :bristly_blew => (Habits { swirl: 9 }, Luck { ..lucky, wind: 400 }, plain, bristly)
+    :plump_pecked => (Habits { depth: 0 }, Luck { ..lucky, birds: 600 }, plain, plump)
+    :smooth_pecked => (Habits { depth: 1 }, Luck { ..lucky, birds: 300 }, bristly, plain)
+    :thin_coat_pecked => (Habits { depth: 0 }, Luck { ..lucky, birds: 400 }, thick, plain)
+    :thick_coat_slept => (Habits { depth: 4 }, Luck { ..lucky, waking: 100 }, plain, thick)
+    :small_smothered => (Habits { depth: 7 }, Luck { ..lucky, climbing: 100 }, plump, plain)
+  }
+
+  (habits, seed_with(kept, luck), seed_with(lost, luck))
 }
 
 // This is just as the first version of the page saved it.

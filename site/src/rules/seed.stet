@@ -105,6 +105,18 @@ pub fn Seed.lost_before_heap(self, habits: Habits) -> End? {
   if @is_blown_by(habits.swirl) { :blown } else { none }
 }
 
+// What one step would do to a seed that reached it. The scoop goes by a seed's place in the heap,
+// and by nothing about the seed itself.
+pub spec fn Seed.lost_to(self, step: Step, habits: Habits) -> End? {
+  match step {
+    :timing => @lost_to_timing(habits.day)
+    :gathering => @lost_to_gathering(habits.tool)
+    :swirling => if @is_blown_by(habits.swirl) { :blown } else { none }
+    :scooping => none
+    :sowing => @lost_to_sowing(habits.depth)
+  }
+}
+
 pub fn Seed.milligrams(self) -> Int { 12 + 4 * @genes.score(:plumpness) }
 
 // Each habit favors what the page says that it does. Of two seeds with the same luck, the favored
