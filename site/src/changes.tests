@@ -50,13 +50,36 @@ fn check_cards(tab: BrowserTab, played: [Habits], from: Int) {
     for step in 0..5 { expect (shown[step] - expected[step]).abs() <= slack }
 
     furthest = [0, 1, 2, 3, 4].max_by(step => expected[step].abs()) else panic("no steps")
-    name = ["Timing", "Gathering", "Swirling", "Scooping", "Sowing"][furthest]
+    name = step_names[furthest]
     expect tab.texts(css("{card} .named dt")) == [name]
     expect tab.texts(css("{card} .why"))[0].starts_with("{name} shifted it most")
 
     levels = tab.texts(css("{card} .levels"))[0].split_text(" → ").list().map(read_number)
     expect (levels[1] - levels[0] - expected.sum()).abs() <= 0.102
+
+    (heading, risen, fallen) = wording(trait)
+    change = expected.sum()
+    what = if change >= 1.0 { risen } else if change <= -1.0 { fallen } else { "Little change" }
+    link = if change.abs() >= 1.0 and change * expected[furthest] > 0.0 {
+      "by"
+    } else {
+      "in spite of"
+    }
+
+    expect tab.texts(css("{card} h3")) == [heading]
+    expect tab.texts(css("{card} p b"))[0].starts_with("{what} {link} ")
+    expect tab.texts(css("{card} dt")) == step_names
   }
+}
+
+const step_names: List<Text> = ["Timing", "Gathering", "Swirling", "Scooping", "Sowing"]
+
+table wording(trait: Trait) -> (Str, Str, Str) {
+  :grip      => ("Hold on the seed", "Tighter heads", "Looser heads")
+  :plumpness => ("Plumpness", "Plumper seed", "Thinner seed")
+  :bristles  => ("Bristles", "Longer bristles", "Shorter bristles")
+  :coat      => ("Seed coat", "Thicker coats", "Thinner coats")
+  :lateness  => ("Lateness", "Later ripening", "Earlier ripening")
 }
 
 fn title(tab: BrowserTab) -> Text { tab.texts(css(".notebook h2"))[0] }
@@ -64,7 +87,7 @@ fn title(tab: BrowserTab) -> Text { tab.texts(css(".notebook h2"))[0] }
 const two_ways = List.filled(10, Habits { day: 25, swirl: 8, depth: 6 })
   + List.filled(13, Habits { day: 10, tool: :beat, swirl: 2, depth: 0 })
 
-test "each card's bars, levels and named step are those of the seeds themselves" {
+test "each card's bars, levels, named step and label are those of the seeds themselves" {
   set_time_limit(120s)
   tab = open_game(seasons: two_ways)
   expect title(tab) == "What changed in seasons 21 to 23"
@@ -130,4 +153,17 @@ fn named_shift(tab: BrowserTab, trait: Trait) -> F64 {
 fn axis(tab: BrowserTab, trait: Trait) -> F64 {
   track = tab.bounding_box(css(".trait-{trait.name} .named .track"))
   track.x + track.width / 2.0
+}
+
+test "a specimen's label is that of the card whose trait changed most in its ten seasons" {
+  set_time_limit(120s)
+  tab = open_game(seasons: two_ways)
+  for from in [0, 10] {
+    sheet = ".sheet:nth-child({from / 10 + 2})"
+    tab.click(css(sheet))
+    trait = Trait.all.max_by(each => shifts_by_hand(two_ways[..from + 10], from, each).sum().abs())
+      else panic("no traits")
+    expect tab.texts(css(".trait-{trait.name} p b"))
+      == [tab.texts(css("{sheet} b, {sheet} i")).join(" ")]
+  }
 }

@@ -16,6 +16,13 @@ test "the hundredth season ends the game, with figures from the first and the la
 
   finished = Diary { number: 7, seasons: List.filled(100, farming) }.replay()
   (first, last) = (Garden(7).crop(), finished.crop())
+  expect tab.texts(css(".ending dt")) == [
+    "Seed that falls by day 30",
+    "Weight of a seed",
+    "Bowls of porridge a year",
+    "Seeds counted",
+    "Parents you chose",
+  ]
   expect tab.texts(css(".ending dd")) == [
     "{percent_shed(first)}% → {percent_shed(last)}%",
     "{mean_milligrams(first)} → {mean_milligrams(last)} mg",
@@ -36,4 +43,10 @@ test "a century of beating early leaves a wild grass" {
   wait(3s)
   expect tab.is_visible("Still a wild grass")
   expect tab.is_visible("What changed in seasons 1 to 100")
+}
+
+test "a grass that's only half a crop is told which half" {
+  expect title(:tame_but_thin).starts_with("Tame") and moral(:tame_but_thin).contains("still small")
+  expect title(:plump_but_wild).contains("fat wild")
+    and moral(:plump_but_wild).contains("still scatters")
 }

@@ -19,6 +19,8 @@ test "the running count and the ledger put each seed under its own fate" {
   eaten = left_on_stalks + supper + pecked
   expect [shed, blown, supper, pecked, left_on_stalks].all(count => count > 0)
 
+  expect tab.texts(css(".count dt"))
+    == ["Seeds", "Dropped", "Blown away", "Eaten", "Sown", "On the stalk"]
   expect counts(tab) == [1260, shed, 0, 0, 0, 1260 - shed]
   take_step(tab)
   expect counts(tab) == [1260, shed, 0, left_on_stalks, 0, blown + supper + 120]
@@ -28,6 +30,8 @@ test "the running count and the ledger put each seed under its own fate" {
   expect counts(tab) == [1260, shed, blown, eaten, 120 - pecked, 0]
   take_step(tab)
 
+  expect tab.texts(css(".ledger thead th"))
+    == ["Season", "Habits", "Seeds", "Dropped", "Blown away", "Eaten", "Sown", "Came up", "Bowls"]
   cells = tab.texts(css(".ledger tbody tr > *"))
   milligrams = seeds.filter(each => each.end == :supper).sum(each => each.seed.milligrams())
   expect cells[..2] == ["1", "day 18, beat, swirl 5, 2 cm"]

@@ -60,11 +60,29 @@ table habit(manner: Manner) -> Str {
 fn is_slight(change: Int) -> Bool { change.abs() < point }
 
 pub fn what_changed(trait: Trait, change: Int) -> Str {
+  claim (result == "Little change") == (-1000 < change < 1000)
+  claim if change >= 1000 {
+    result is "Tighter heads" | "Plumper seed" | "Longer bristles" | "Thicker coats"
+      | "Later ripening"
+  }
+
+  claim if change <= -1000 {
+    result is "Looser heads" | "Thinner seed" | "Shorter bristles" | "Thinner coats"
+      | "Earlier ripening"
+  }
+
   if is_slight(change) { "Little change" } else { direction(trait, change > 0) }
 }
 
 // The strongest step is always the one that's named, even if the others together overcame it.
 pub fn by_what(change: Int, strongest: Cause?) -> Text {
+  // A step gets the credit just when the trait moved by a point or more, and the way that it
+  // pushed.
+  claim if strongest is some(named) and named.shift != 0 {
+    is_credited = if named.shift > 0 { change >= 1000 } else { change <= -1000 }
+    result.starts_with(if is_credited { "by " } else { "in spite of " })
+  }
+
   found = strongest else return ""
   link = if is_slight(change) or is_overcome(change, found) { "in spite of" } else { "by" }
   if found.reason is none {
