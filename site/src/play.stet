@@ -1,81 +1,63 @@
 // The game's state, and everything that changes it.
 import storage
 import ./rules/diary { Diary }
+import ./rules/game { Game }
 import ./rules/garden { Garden }
 import ./rules/habits { Habits }
 import ./rules/harvest
-import ./rules/scene { Scene }
 
-live saved = storage.slot<Diary?>("garden", none, on.outside_change: take_up(saved_garden()))
+live saved = storage.slot<Diary?>("garden", none, on.outside_change: take_up(saved_game()))
 
-pub var garden = saved_garden()
-pub var habits = last_habits(@garden)
-pub var scene = Scene.field
+var game = saved_game()
 
-// Whether the scene's step is playing out, and how much of it has, from 0 to 1.
-pub var is_working = false
+// How much of the scene's step has played out, from 0 to 1.
 pub var progress = 0.0
 
 // Whether the seasons are going by on their own.
 pub var is_repeating = false
 
-// Once a step has begun, its habit is as settled as it will be in the next scene.
-pub live settled_as = if @is_working { @scene.next() } else { @scene }
-
-live crop = @garden.crop()
-
-// What would become of each seed with the habits as they are now, in the order of their places.
-pub live outcomes = harvest.handle(@crop, @habits).sorted_by(outcome => outcome.seed.place)
-
+pub live garden = @game.garden
+pub live habits = @game.habits
+pub live scene = @game.scene
+pub live is_working = @game.is_working
+pub live settled_as = @game.settled_as()
+pub live outcomes = @game.outcomes()
 pub live season = @garden.records.size + 1
 pub live is_bare = @scene == :spring and harvest.count_of(@outcomes, :sprouted) == 0
 
-pub fn choose(wanted: Habits) { @habits = @settled_as.revise(@habits, wanted) }
+pub fn choose(wanted: Habits) { @game.choose(wanted) }
 
 // Begins the scene's step. If that's already playing out, this skips to its end.
 pub fn proceed() {
-  if @is_repeating or @garden.is_finished() { return }
+  if @is_repeating { return }
   if @is_working or @scene == :spring or prefers_stillness() {
     next_scene()
   } else {
-    @is_working = true
+    @game.begin_step()
   }
 }
 
 pub fn prefers_stillness() -> Bool { Window.matches_media("(prefers-reduced-motion: reduce)") }
 
 fn next_scene() {
-  // A season in which nothing came up isn't kept, so its field comes round again.
-  if @scene == :spring { _ = close_season() }
-  show(@scene.next())
-}
-
-fn show(next: Scene) {
-  @scene = next
-  @is_working = false
+  if @game.next_scene() { save() }
   @progress = 0.0
 }
 
-fn close_season() -> Bool {
-  if not @garden.play(@habits) { return false }
-  @saved.set(Diary.of(@garden))
-  true
-}
+fn save() { @saved.set(Diary.of(@garden)) }
 
 fn wild_garden() -> Garden { Garden(u32(Random.below(1_000_000_000))) }
-fn saved_garden() -> Garden { @saved.value?.replay() else wild_garden() }
-fn last_habits(of: Garden) -> Habits { of.records.last()?.habits else Habits {} }
+fn saved_game() -> Game { Game(@saved.value?.replay() else wild_garden()) }
 
-fn take_up(other: Garden) {
-  @garden = other
-  @habits = last_habits(other)
+fn take_up(other: Game) {
+  @game = other
   @is_repeating = false
-  show(:field)
+  @progress = 0.0
 }
 
 pub fn start_over() {
-  take_up(wild_garden())
-  @saved.set(Diary.of(@garden))
+  take_up(Game(wild_garden()))
+  save()
 }
 
 const step_milliseconds = 3600.0
@@ -105,8 +87,9 @@ pub fn stop_repeating() { @is_repeating = false }
 
 fn repeat_season() {
   pressing = @garden.next_pressing()
-  has_come_up = close_season()
-  show(if has_come_up { :field } else { :spring })
+  has_come_up = @game.finish_season()
+  if has_come_up { save() }
+  @progress = 0.0
   if not has_come_up or @garden.records.size == pressing { stop_repeating() }
 }
 
