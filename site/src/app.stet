@@ -5,12 +5,24 @@ import ./herbarium { Herbarium }
 import ./notebook { Notebook }
 import ./panel { Panel }
 import ./play
+import ./rules/game
 import ./stage
+
+// A Game's claims would be no use if a handler could swap it for another. So one is made only from
+// the save or for a new patch, and a patch with any seasons goes only if the player agrees.
+claim never uses game.Game.new except [play.saved_game, play.start_over]
+
+claim before play.start_over() {
+  play.seasons_played() returned 0 or dialog.confirm returned true
+}
+
+// The save is written in one place.
+claim never uses Storage.set except [play.save]
 
 action offer_new_patch() {
   skip if running
 
-  seasons = play.garden.records.size
+  seasons = play.seasons_played()
   detail = "This patch and its {seasons.with_noun("season", "seasons")} of records will be gone."
   if seasons == 0
       or await dialog.confirm(

@@ -25,6 +25,13 @@ pub live outcomes = @game.outcomes()
 pub live season = @garden.records.size + 1
 pub live is_bare = @scene == :spring and harvest.count_of(@outcomes, :sprouted) == 0
 
+// Each season that's recorded has been saved, unless the browser refused.
+tested claim if not @garden.records.is_empty() and not @saved.has_failed {
+  @saved.value is some(diary) and diary.begins_with(Diary.of(@garden))
+}
+
+pub fn seasons_played() -> Int { @garden.records.size }
+
 pub fn choose(wanted: Habits) { @game.choose(wanted) }
 
 // Begins the scene's step. If that's already playing out, this skips to its end.

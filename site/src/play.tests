@@ -1,4 +1,5 @@
-import test_tabs { css, wait }
+import json
+import test_tabs { css, open_tab, wait }
 import ./helpers { counts, heading, news, open_game, play_season, take_step }
 import ./rules/samples { first_saved_diary }
 
@@ -103,4 +104,52 @@ test "a new patch doesn't go on with the old one's run of seasons" {
   tab.click("Start again")
   wait(2s)
   expect heading(tab) == "Season 1 of 100"
+}
+
+test "two tabs that run at once end up with the one garden that's saved" {
+  set_time_limit(120s)
+  first = open_game()
+  second = open_tab("/")
+  second.set_frame_rate(2)
+  first.click("Keep these habits through season 10")
+  second.click("Beat with a stick")
+  second.click("Keep these habits through season 10")
+  wait(5s)
+  diary = json.decode<Diary>(first.stored(:local, "garden") else "")
+  expect diary.seasons.size == 10
+    and diary.seasons[0].tool == :cut
+    and diary.seasons[9].tool == :beat
+  expect heading(first) == "Season 11 of 100" and heading(second) == "Season 11 of 100"
+  expect counts(first) == counts(second) and counts(first)[0] == diary.replay().plants.size * 14
+}
+
+test "a season that couldn't be saved is kept on the page, and saved with the next" {
+  tab = open_game(seasons: [Habits {}])
+  tab.set_storage_full(true)
+  play_season(tab)
+  expect heading(tab) == "Season 3 of 100" and tab.screen().contains("saved")
+  tab.set_storage_full(false)
+  play_season(tab)
+  tab.reload()
+  expect heading(tab) == "Season 4 of 100"
+}
+
+test "a drag can't change a habit once its step has begun, and the ledger has what was watched" {
+  tab = open_game()
+  tab.point_at(css("#stage"), tab.bounding_box(css("#stage")).width - 5.0, 100.0)
+  tab.pointer_down()
+  tab.press_in(css("#proceed"), "enter")
+  tab.point_at(css("#stage"), 5.0, 100.0)
+  tab.pointer_up()
+  tab.click("Skip ahead")
+  tab.type("How hard to swirl", "2")
+  take_step(tab)
+  tab.type("How deep to sow", "1")
+  take_step(tab)
+  watched = counts(tab)
+  take_step(tab)
+  tab.click("Seed ledger")
+  cells = tab.texts(css(".ledger tbody tr > *"))
+  expect cells[1] == "day 30, cut, swirl 2, 1 cm"
+    and cells[2..7].map(helpers.number) == watched[..5]
 }

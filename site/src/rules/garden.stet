@@ -67,6 +67,7 @@ pub fn Garden.play(edit self, habits: Habits) -> Bool {
   spec outcomes = harvest.handle(old @crop(), habits)
   claim result == (not old @is_finished() and outcomes.any(each => each.end == :sprouted))
   claim if not result { identical(self, old self) }
+  claim @number == old @number and @wild == old @wild
 
   // The new plants are just the seeds that came up, and the new record is of these same seeds.
   claim if result {
