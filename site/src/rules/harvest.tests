@@ -33,3 +33,19 @@ test "no plants bear no seed" (habits: Habits) {
   var rng = random.new(1)
   expect handle(grow_crop([], edit rng), habits).is_empty()
 }
+
+test "the top of the heap is a fair sample of the plants, and of their genes" {
+  set_time_limit(120s)
+  plants = List.filled(30, genes_with()) + List.filled(30, genes_with(grip: 8, plumpness: 8))
+  var rng = random.new(1), from_plant = List.filled(60, 0), grip = 0
+  for _ in 0..200 {
+    for seed in grow_crop(plants, edit rng)[..120] {
+      from_plant[seed.place / 14] += 1
+      grip += seed.genes.score(:grip)
+    }
+  }
+
+  // A fair scoop gives 400 from each plant and a total of 96,000, give or take 19 and 450.
+  expect from_plant.all(count => 325 < count < 475)
+  expect 94_200 < grip < 97_800
+}
