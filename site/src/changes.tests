@@ -69,6 +69,7 @@ fn check_cards(tab: BrowserTab, played: [Habits], from: Int) {
     expect tab.texts(css("{card} h3")) == [heading]
     expect tab.texts(css("{card} p b"))[0].starts_with("{what} {link} ")
     expect tab.texts(css("{card} dt")) == step_names
+    expect tab.texts(css("{card} .why"))[0].contains("undid") == (change * expected[furthest] < 0.0)
   }
 }
 
@@ -122,6 +123,22 @@ test "the notebook starts at the wild grass, and follows the first season" {
   expect tab.texts(css(".funnel")) == [
     "1,260 seeds → {left[1]} ripe → {left[2]} gathered → {left[3]} left in the tray → 120 scooped → {left[5]} came up",
   ]
+}
+
+test "the seeds that were left after each step are added up over just the seasons being read" {
+  tab = open_game(seasons: two_ways[..12])
+  var patch = Garden(7), outcomes = List<Outcome>()
+  for season, each_habits in two_ways[..12] {
+    if season >= 10 { outcomes.append(harvest.handle(patch.crop(), each_habits)) }
+    expect patch.play(each_habits)
+  }
+
+  shown = tab.texts(css(".funnel"))[0]
+    .split_text(" → ")
+    .list()
+    .map(part => helpers.number(part.cut(' ').0))
+  expect shown
+    == List.filled_by(6, steps => outcomes.count(each => each.end.steps_survived >= steps))
 }
 
 test "a new patch closes the notebook's page on the old one" {

@@ -1,4 +1,4 @@
-import test_tabs { css }
+import test_tabs { css, wait }
 import ./helpers { counts, number, open_game, take_step }
 import ./rules/garden { Garden }
 import ./rules/habits { Habits }
@@ -45,4 +45,16 @@ test "the newest season comes first, and picking a specimen turns back to what c
   expect tab.texts(css(".ledger tbody tr > :first-child")) == ["3", "2", "1"]
   tab.click(css(".sheet"))
   expect tab.is_visible("The wild grass")
+}
+
+test "the bar under the picture gives each fate its share of the seeds" {
+  tab = open_game()
+  take_step(tab)
+  take_step(tab)
+  wait(1s)
+  whole = tab.bounding_box(css(".count .bar")).width
+  for i, count in counts(tab)[1..] {
+    width = tab.bounding_box(css(".count .bar span:nth-child({i + 1})")).width
+    expect (width - whole * F64(count) / 1260.0).abs() < 1.0
+  }
 }

@@ -16,6 +16,7 @@ fn along(tab: BrowserTab, y: F64, passes: fn(TestColor) -> Bool) -> Int {
 }
 
 const sunlight = TestColor { r: 255, g: 243, b: 196, a: 255 }
+const furrow = TestColor { r: 220, g: 194, b: 151, a: 255 }
 
 test "the sun stands at the chosen day" {
   tab = open_game()
@@ -28,7 +29,6 @@ test "the sun stands at the chosen day" {
 }
 
 test "the furrow is as deep as the habit says" {
-  furrow = TestColor { r: 220, g: 194, b: 151, a: 255 }
   tab = open_game()
   take_step(tab)
   take_step(tab)
@@ -38,6 +38,17 @@ test "the furrow is as deep as the habit says" {
   // The surface is at 215, and a centimeter is 28.
   expect color(tab, 500.0, 215.0 + 5.0 * 28.0) == furrow
   expect color(tab, 500.0, 215.0 + 7.0 * 28.0) != furrow
+}
+
+test "a step that's skipped partway leaves the next scene at its start" {
+  tab = open_game()
+  tab.type("How deep to sow", "6")
+  take_step(tab)
+  tab.click("Swirl the tray")
+  wait(2s)
+  tab.click("Skip ahead")
+  wait(1s)
+  expect color(tab, 500.0, 215.0 + 5.0 * 28.0) == furrow
 }
 
 test "spring is green only if something came up" {
