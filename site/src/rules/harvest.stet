@@ -63,11 +63,11 @@ pub fn handle(crop: [Seed], habits: Habits) -> List<Outcome> {
         == (got_past(outcome, :scooping) and outcome.seed.lost_to_sowing(habits.depth) is none)
   }
 
-  // The scoop takes the first seeds in the heap, whatever their genes.
+  // The scoop takes the first 120 seeds in the heap, whatever their genes.
   claim every i, outcome in result {
     got_past(outcome, :scooping)
       == (got_past(outcome, :swirling)
-        and crop[..i].count(seed => seed.lost_before_heap(habits) is none) < scoop_size)
+        and crop[..i].count(seed => seed.lost_before_heap(habits) is none) < 120)
   }
 
   // A seed's end is the loss that it met at the step which stopped it.
