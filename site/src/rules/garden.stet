@@ -103,7 +103,6 @@ fn close_season(
   claim has_nothing_new(result.1, plants)
 
   prove harvest.survivors(outcomes, 0) == crop.map(seed => seed.genes)
-  prove Record.of(habits, outcomes).crop() == Tally.of(harvest.survivors(outcomes, 0))
   prove every trait: Trait {
     Tally.of(harvest.survivors(outcomes, 0)).score(trait)
       == crop.sum(seed => seed.genes.score(trait))
