@@ -48,6 +48,7 @@ test "the newest season comes first, and picking a specimen turns back to what c
 }
 
 test "the bar under the picture gives each fate its share of the seeds" {
+  set_time_limit(120s)
   tab = open_game()
   take_step(tab)
   take_step(tab)

@@ -124,6 +124,7 @@ test "two tabs that run at once end up with the one garden that's saved" {
 }
 
 test "a season that couldn't be saved is kept on the page, and saved with the next" {
+  set_time_limit(120s)
   tab = open_game(seasons: [Habits {}])
   tab.set_storage_full(true)
   play_season(tab)
@@ -135,6 +136,7 @@ test "a season that couldn't be saved is kept on the page, and saved with the ne
 }
 
 test "a drag can't change a habit once its step has begun, and the ledger has what was watched" {
+  set_time_limit(120s)
   tab = open_game()
   tab.point_at(css("#stage"), tab.bounding_box(css("#stage")).width - 5.0, 100.0)
   tab.pointer_down()

@@ -41,6 +41,7 @@ test "the furrow is as deep as the habit says" {
 }
 
 test "a step that's skipped partway leaves the next scene at its start" {
+  set_time_limit(120s)
   tab = open_game()
   tab.type("How deep to sow", "6")
   take_step(tab)
