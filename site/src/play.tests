@@ -60,6 +60,30 @@ test "a new patch asks first, and lasts through a reload" {
   expect heading(tab) == "Season 1 of 100" and counts(tab) == before
 }
 
+test "agreeing to lose one patch doesn't erase another that was grown meanwhile" {
+  set_time_limit(120s)
+  tab = open_game(seasons: [Habits {}])
+  tab.click("New patch")
+  other = json.encode(Diary { number: 9, seasons: List.filled(30, Habits {}) })
+  tab.store(:local, "garden", other)
+  tab.click("Start again")
+  expect tab.stored(:local, "garden") == other
+  expect tab.has_text(css("dialog"), "its 30 seasons")
+  tab.click("Start again")
+  expect heading(tab) == "Season 1 of 100"
+}
+
+test "the seasons don't go on behind the question about a new patch" {
+  set_time_limit(120s)
+  tab = open_game()
+  tab.click("Keep these habits through season 10")
+  tab.click("New patch")
+  wait(2s)
+  expect tab.has_text(css("dialog"), "its 1 season of")
+  tab.click("Cancel")
+  expect heading(tab) == "Season 2 of 100"
+}
+
 test "keeping the habits stops at the next pressing, and gives what playing by hand would" {
   tab = open_game(seasons: List.filled(7, Habits {}))
   take_step(tab)
