@@ -5,6 +5,7 @@ import ./herbarium { Herbarium }
 import ./notebook { Notebook }
 import ./panel { Panel }
 import ./play
+import ./rules/diary { Diary }
 import ./rules/game
 import ./stage
 
@@ -12,27 +13,29 @@ import ./stage
 // the save or for a new patch, and a patch with any seasons goes only if the player agrees.
 claim never uses game.Game.new except [play.saved_game, play.start_over]
 
-claim before play.start_over() {
-  play.seasons_played() returned 0 or dialog.confirm returned true
+claim before play.start_over(given_up) {
+  given_up.seasons.is_empty()
+    or (agrees_to_lose(given_up) returned true and dialog.confirm returned true)
 }
 
 // The save is written in one place.
 claim never uses Storage.set except [play.save]
 
+fn agrees_to_lose(patch: Diary) -> Bool {
+  seasons = patch.seasons.size.with_noun("season", "seasons")
+  await dialog.confirm(
+    "Start again with wild grass?",
+    detail: "This patch and its {seasons} of records will be gone.",
+    accept: "Start again",
+    is_destructive: true,
+  )
+}
+
 action offer_new_patch() {
   skip if running
 
-  seasons = play.seasons_played()
-  detail = "This patch and its {seasons.with_noun("season", "seasons")} of records will be gone."
-  if seasons == 0
-      or await dialog.confirm(
-        "Start again with wild grass?",
-        detail: detail,
-        accept: "Start again",
-        is_destructive: true,
-      ) {
-    play.start_over()
-  }
+  patch = play.current_diary()
+  if patch.seasons.is_empty() or await agrees_to_lose(patch) { play.start_over(patch) }
 }
 
 view Page() {

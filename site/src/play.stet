@@ -30,7 +30,7 @@ tested claim if not @garden.records.is_empty() and not @saved.has_failed {
   @saved.value is some(diary) and diary.begins_with(Diary.of(@garden))
 }
 
-pub fn seasons_played() -> Int { @garden.records.size }
+pub fn current_diary() -> Diary { Diary.of(@game.garden) }
 
 pub fn choose(wanted: Habits) { @game.choose(wanted) }
 
@@ -62,7 +62,9 @@ fn take_up(other: Game) {
   @progress = 0.0
 }
 
-pub fn start_over() {
+pub fn start_over(given_up: Diary) {
+  proved require given_up == Diary.of(@game.garden)
+
   take_up(Game(wild_garden()))
   save()
 }
