@@ -34,8 +34,13 @@ fn agrees_to_lose(patch: Diary) -> Bool {
 action offer_new_patch() {
   skip if running
 
-  patch = play.current_diary()
-  if patch.seasons.is_empty() or await agrees_to_lose(patch) { play.start_over(patch) }
+  // Another tab can change the garden while the question is open, and then it's asked again.
+  loop {
+    play.stop_repeating()
+    patch = play.current_diary()
+    if not patch.seasons.is_empty() and not await agrees_to_lose(patch) { return }
+    if patch == play.current_diary() { return play.start_over(patch) }
+  }
 }
 
 view Page() {
