@@ -1,6 +1,6 @@
 import math { tau }
 import test_tabs { BrowserTab, css, wait }
-import ./helpers { open_game, take_step }
+import ./helpers { open_game, saved_seasons, take_step }
 
 with test_tabs
 
@@ -88,4 +88,16 @@ test "a second finger is ignored, and a touch that's interrupted changes nothing
   expect tab.value("When to harvest") == "30"
   tab.cancel_touch()
   expect tab.value("When to harvest") == "18"
+}
+
+test "scrolling from the picture while the seasons go by doesn't harvest on the day that was touched" {
+  set_time_limit(120s)
+  tab = open_game(has_touch: true)
+  tab.click("Keep these habits through season 10")
+  tab.finger_down(css("#stage"), 100.0, 300.0)
+  wait(500ms)
+  tab.finger_move(css("#stage"), 100.0, 100.0)
+  tab.finger_up()
+  wait(5s)
+  expect saved_seasons(tab) == List.filled(10, Habits {})
 }

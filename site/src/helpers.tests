@@ -14,6 +14,10 @@ pub fn open_game(seasons: List<Habits> = [], has_touch: Bool = false) -> Browser
   tab
 }
 
+pub fn saved_seasons(tab: BrowserTab) -> List<Habits> {
+  json.decode<Diary>(tab.stored(:local, "garden") else "").seasons
+}
+
 // The figures under the picture: all the seeds, the four fates, and those that are still held.
 pub fn counts(tab: BrowserTab) -> List<Int> { tab.texts(css(".count dd")).map(number) }
 
