@@ -101,3 +101,39 @@ test "scrolling from the picture while the seasons go by doesn't harvest on the 
   wait(5s)
   expect saved_seasons(tab) == List.filled(10, Habits {})
 }
+
+type Meanwhile = nothing | seasons_go_by | tool_changes | depth_changes | swirl_changes
+
+// Returns what's saved and what's shown in the end.
+fn after_a_while(steps: Int, meanwhile: Meanwhile, is_touched: Bool) -> (List<Habits>, Text) {
+  tab = open_game(seasons: List.filled(7, Habits {}), has_touch: true, browser: "{is_touched}")
+  for _ in 0..steps { take_step(tab) }
+  if meanwhile == :seasons_go_by { tab.click("Keep these habits through season 10") }
+  if is_touched {
+    tab.finger_down(css("#stage"), 100.0, 400.0)
+    tab.finger_move(css("#stage"), 800.0, 400.0)
+  }
+
+  match meanwhile {
+    :tool_changes => tab.press_in("Beat with a stick", "enter")
+    :swirl_changes => tab.press_in("How hard to swirl", "right")
+    :depth_changes => tab.press_in("How deep to sow", "right")
+    :nothing | :seasons_go_by => wait(500ms)
+  }
+
+  if is_touched { tab.cancel_touch() }
+  wait(1500ms)
+  (saved_seasons(tab), tab.screen())
+}
+
+test "a touch that's interrupted leaves the game as if it had never happened" {
+  set_time_limit(240s)
+  (steps, meanwhile) = each(
+    (0, Meanwhile.seasons_go_by),
+    (0, Meanwhile.tool_changes),
+    (0, Meanwhile.swirl_changes),
+    (1, Meanwhile.depth_changes),
+    (2, Meanwhile.nothing),
+  )
+  expect after_a_while(steps, meanwhile, true) == after_a_while(steps, meanwhile, false)
+}
