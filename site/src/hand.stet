@@ -18,6 +18,8 @@ data Drag {
 
 var drag: Drag? = none
 
+pub live is_dragging = @drag is not none
+
 // How far the hand has turned what's in the tray, in radians.
 pub var tray_spin = 0.0
 
@@ -87,5 +89,11 @@ pub fn cancel(event: PointerEvent) {
   held = @drag else return
   if held.pointer != event.id { return }
   @drag = none
-  play.choose(held.habits_before)
+  before = held.habits_before
+  match play.scene {
+    :field => play.choose(Habits { ..play.habits, day: before.day })
+    :tray => play.choose(Habits { ..play.habits, swirl: before.swirl })
+    :soil => play.choose(Habits { ..play.habits, depth: before.depth })
+    :spring => {}
+  }
 }

@@ -1,5 +1,6 @@
 // The game's state, and everything that changes it.
 import storage
+import ./hand
 import ./rules/diary { Diary }
 import ./rules/game { Game }
 import ./rules/garden { Garden }
@@ -102,8 +103,9 @@ fn repeat_season() {
   if not has_come_up or @garden.records.size == pressing { stop_repeating() }
 }
 
+// The seasons wait for a drag to end, since it may turn out to be a scroll.
 task repeat_seasons {
-  run while @is_repeating
+  run while @is_repeating and not hand.is_dragging
 
   loop {
     await sleep(400ms)
