@@ -55,6 +55,15 @@ test "a reason isn't given for a loss that never happened" {
   expect cause.manner == :early and cause.shift > 0 and cause.reason is none
 }
 
+test "a reason isn't given for a loss that pushed the other way" {
+  // The seed that never reached the light was plumper than the scoop as a whole. The seedlings are
+  // plumper only because of which seeds happened to sleep.
+  habits = Habits { day: 16, tool: :beat, swirl: 4, depth: 8 }
+  records = Diary { number: 239, seasons: [habits] }.replay().records
+  cause = cause_of(records, :plumpness) else panic("no cause")
+  expect cause.manner == :deep and cause.shift > 0 and cause.reason is none
+}
+
 test "a habit isn't given the reason that belongs to another season's" {
   early = season_of(Habits { day: 5 }, [(:green, 0), (:sprouted, 8)])
   late = season_of(Habits { day: 25 }, [(:shed, 3), (:sprouted, 4)])
