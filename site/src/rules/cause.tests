@@ -1,4 +1,7 @@
 import ./diary { Diary }
+import ./genes { Genes }
+import ./harvest { Outcome }
+import ./seed { End }
 import ./samples { genes_with, outcome, season_of }
 
 const cut = Habits { tool: :cut }
@@ -62,6 +65,26 @@ test "a reason isn't given for a loss that pushed the other way" {
   records = Diary { number: 239, seasons: [habits] }.replay().records
   cause = cause_of(records, :plumpness) else panic("no cause")
   expect cause.manner == :deep and cause.shift > 0 and cause.reason is none
+}
+
+type FewSeeds = List<(End, Genes)> where it.size <= 12
+
+fn mean_score(outcomes: [Outcome], trait: Trait) -> F64 {
+  F64(outcomes.sum(each => each.seed.genes.score(trait))) / F64(outcomes.size)
+}
+
+test "the seeds that a reason tells of really were as it says" (
+  habits: Habits,
+  seedling: Genes,
+  others: FewSeeds,
+) {
+  outcomes = [outcome(:sprouted, seedling)] + others.map(((end, genes)) => outcome(end, genes))
+  for trait in Trait.all {
+    told = cause_of([Record.of(habits, outcomes)], trait)?.reason else continue
+    given = mean_score(outcomes.filter(each => each.end.steps_survived >= Int(told.step)), trait)
+    lost = mean_score(outcomes.filter(each => each.end == told.loss), trait)
+    expect if told.is_rise { lost < given } else { lost > given }
+  }
 }
 
 test "a habit isn't given the reason that belongs to another season's" {
