@@ -5,7 +5,11 @@ import ./rules/diary { Diary }
 import ./rules/habits { Habits }
 
 // Opens garden 7, after these seasons. Every frame draws the whole patch, so the tests run few.
-pub fn open_game(seasons: List<Habits> = [], has_touch: Bool = false, browser: Str = "tab") -> BrowserTab {
+pub fn open_game(
+  seasons: List<Habits> = [],
+  has_touch: Bool = false,
+  browser: Str = "tab",
+) -> BrowserTab {
   tab = open_blank_tab(browser: browser)
   if has_touch { tab.add_touch_screen() }
   tab.set_frame_rate(2)

@@ -4,7 +4,7 @@ import ./genes { Trait }
 import ./habits { Habits }
 import ./reason { Reason }
 import ./record { Record }
-import ./seed { Step }
+import ./seed { End, Step }
 
 // The ways of taking each step, as coarsely as a gardener would name them.
 pub table Manner | step: Step {
@@ -114,13 +114,18 @@ pub fn cause_of(records: [Record], trait: Trait) -> Cause? {
     toward(cause.shift, moved_by(records, cause.manner, trait)) > 0
   }
 
-  // A reason is given only if the habit really lost seed that way in these seasons, and that loss
-  // favors the way that the trait went. It's called luck just when there's no such reason.
+  // A reason is given only if its loss favors the way that the trait went, and really pushed it
+  // that way in the habit's seasons. It's called luck just when there's no such reason.
   claim if result is some(cause) {
     match cause.reason {
       some(given) => fits(given, records, cause, trait)
       none => every other: Reason { not fits(other, records, cause, trait) }
     }
+  }
+
+  // So the gardener is never told that small seed was lost, say, when only plump seed ever was.
+  claim if result is some(cause) and cause.reason is some(given) {
+    has_taken(records, cause.manner, given.loss, trait, given.is_rise)
   }
 
   step = try strongest_step(records, trait)
@@ -137,20 +142,49 @@ pub fn cause_of(records: [Record], trait: Trait) -> Cause? {
 
 fn reason_for(records: [Record], manner: Manner, trait: Trait, is_rise: Bool) -> Reason? {
   Reason.all.first_where(each => {
+    push = push_by_manner(records, manner, each.loss, trait)
     (each.step, each.trait, each.is_rise) == (manner.step, trait, is_rise)
-      and records.any(
-        record => Manner.of(record.habits, manner.step) == manner and record.ends.has(each.loss)
-      )
+      and (if is_rise { push > 0 } else { push < 0 })
   })
+}
+
+// One loss's part in a manner's share.
+fn push_by_manner(records: [Record], manner: Manner, loss: End, trait: Trait) -> Int {
+  claim result == pushed_by(records, manner, loss, trait)
+  claim if result != 0 { has_taken(records, manner, loss, trait, result > 0) }
+
+  records.sum(record => {
+    if Manner.of(record.habits, manner.step) == manner {
+      record.push(manner.step, loss, trait)
+    } else {
+      0
+    }
+  })
+}
+
+spec fn pushed_by(records: [Record], manner: Manner, loss: End, trait: Trait) -> Int {
+  seasons = records.filter(record => Manner.of(record.habits, manner.step) == manner)
+  seasons.sum(record => record.push(manner.step, loss, trait))
+}
+
+spec fn has_taken(
+  records: [Record],
+  manner: Manner,
+  loss: End,
+  trait: Trait,
+  is_rise: Bool,
+) -> Bool {
+  any record in records {
+    Manner.of(record.habits, manner.step) == manner
+      and record.took_as_told(manner.step, loss, trait, is_rise)
+  }
 }
 
 spec fn fits(given: Reason, records: [Record], cause: Cause, trait: Trait) -> Bool {
   given.step == cause.manner.step
     and given.trait == trait
     and (if given.is_rise { cause.shift > 0 } else { cause.shift < 0 })
-    and any record in records {
-      Manner.of(record.habits, given.step) == cause.manner and record.ends.has(given.loss)
-    }
+    and toward(cause.shift, pushed_by(records, cause.manner, given.loss, trait)) > 0
 }
 
 // How far a share went the way that the whole shift did.

@@ -1,7 +1,6 @@
 import ./diary { Diary }
 import ./genes { Genes }
 import ./harvest { Outcome }
-import ./seed { End }
 import ./samples { genes_with, outcome, season_of }
 
 const cut = Habits { tool: :cut }
@@ -53,7 +52,7 @@ test "a late harvest that still finds green seed is no matter of luck" {
 test "a reason isn't given for a loss that never happened" {
   // Nothing has fallen by day 3 in this garden, so the heads are tighter only by chance.
   records = Diary { number: 6, seasons: [Habits { day: 3, swirl: 1 }] }.replay().records
-  expect not records[0].ends.has(:shed)
+  expect records[0].met(:shed) is none
   cause = cause_of(records, :grip) else panic("no cause")
   expect cause.manner == :early and cause.shift > 0 and cause.reason is none
 }
@@ -65,6 +64,14 @@ test "a reason isn't given for a loss that pushed the other way" {
   records = Diary { number: 239, seasons: [habits] }.replay().records
   cause = cause_of(records, :plumpness) else panic("no cause")
   expect cause.manner == :deep and cause.shift > 0 and cause.reason is none
+}
+
+test "a loss is weighed over all of the habit's seasons" {
+  // In each season it's the green seed that makes the heads tighter, whichever seed was shed.
+  helped = season_of(cut, [(:shed, 3), (:green, 0), (:sprouted, 8)])
+  hindered = season_of(cut, [(:shed, 8), (:green, 0), (:green, 0), (:sprouted, 8)])
+  expect cause_of([helped, hindered], :grip)?.reason is none
+  expect cause_of(List.filled(7, helped) + [hindered], :grip)?.reason == :loose_fell
 }
 
 type FewSeeds = List<(End, Genes)> where it.size <= 12

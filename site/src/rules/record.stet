@@ -68,16 +68,16 @@ pub fn Tally.of(seeds: [Genes]) -> Tally {
 
 fn total_score(seeds: [Genes], trait: Trait) -> Int { seeds.sum(each => each.score(trait)) }
 
-// `tallies` has the whole crop, and then what was left of it after each step. `ends` has each
-// end that at least one seed met.
+// `tallies` has the whole crop, and then what was left of it after each step. `ends` has the
+// seeds that met each end, if any did.
 pub type Record {
   pub readonly habits: Habits,
   pub readonly ledger: Ledger,
   pub readonly tallies: List<Tally>,
-  pub readonly ends: List<End>,
+  ends: List<Tally?>,
   pub readonly bowls: Int,
 }
-  claim @tallies.size == step_count + 1
+  claim @tallies.size == step_count + 1 and @ends.size == End.all.size
 
   // Every seed is counted as dropped, blown away, eaten or sown.
   claim @ledger.total() == @tallies[0].seeds
@@ -92,10 +92,34 @@ pub type Record {
 pub fn Record.crop(self) -> Tally { @tallies[0] }
 pub fn Record.seedlings(self) -> Tally { @tallies[step_count] }
 pub fn Record.after(self, step: Step) -> Tally { @tallies[Int(step) + 1] }
+pub fn Record.met(self, end: End) -> Tally? { @ends[Int(end)] }
 
 // How far a step moved a trait's level, by taking some seeds and leaving others.
 pub fn Record.shift(self, step: Step, trait: Trait) -> Int {
   @after(step).level(trait) - @tallies[Int(step)].level(trait)
+}
+
+// One loss's part in its step's shift. That's how far the seeds it took fell short of those that
+// the step was given, spread over those that the step left.
+pub fn Record.push(self, step: Step, loss: End, trait: Trait) -> Int {
+  claim if result != 0 { @took_as_told(step, loss, trait, result > 0) }
+
+  lost = @met(loss) else return 0
+  given = @tallies[Int(step)]
+  shortfall = given.score(trait) * lost.seeds - lost.score(trait) * given.seeds
+  shortfall * (100 * point / genes_per_trait) / given.seeds / @after(step).seeds
+}
+
+// Whether a loss took seeds that had less of a trait than the step's mean, for a rise, or more of
+// it, for a fall.
+pub spec fn Record.took_as_told(self, step: Step, loss: End, trait: Trait, is_rise: Bool) -> Bool {
+  lost = @met(loss) else return false
+  given = @tallies[Int(step)]
+  if is_rise {
+    lost.score(trait) * given.seeds < given.score(trait) * lost.seeds
+  } else {
+    lost.score(trait) * given.seeds > given.score(trait) * lost.seeds
+  }
 }
 
 pub fn Record.of(habits: Habits, outcomes: [Outcome]) -> Record {
@@ -105,11 +129,9 @@ pub fn Record.of(habits: Habits, outcomes: [Outcome]) -> Record {
     result.tallies[steps] == Tally.of(survivors(outcomes, steps))
   }
 
-  claim every end: End {
-    result.ends.has(end) == outcomes.any(outcome => outcome.end == end)
-  }
+  claim every end: End { result.met(end) == tally_of_end(outcomes, end) }
 
-  ends = End.all.filter(end => outcomes.any(outcome => outcome.end == end))
+  ends = End.all.map(end => tally_of_end(outcomes, end))
   tallies = List.filled_by(step_count + 1, steps => Tally.of(survivors(outcomes, steps)))
   proof fates_match_steps(outcomes)
   Record {
@@ -119,6 +141,19 @@ pub fn Record.of(habits: Habits, outcomes: [Outcome]) -> Record {
     ends,
     bowls: bowls_of_supper(habits, outcomes),
   }
+}
+
+fn tally_of_end(outcomes: [Outcome], end: End) -> Tally? {
+  claim (result is none) == not outcomes.any(each => each.end == end)
+  claim if result is some(tally) {
+    tally.seeds == outcomes.count(each => each.end == end) and every trait: Trait {
+      tally.score(trait)
+        == outcomes.filter(each => each.end == end).sum(each => each.seed.genes.score(trait))
+    }
+  }
+
+  seeds = outcomes.filter(each => each.end == end).map(each => each.seed.genes)
+  if seeds.is_empty() { none } else { Tally.of(seeds) }
 }
 
 proof fn fates_match_steps(outcomes: [Outcome]) {

@@ -17,6 +17,11 @@ test "a record has each fate's count, and each step's shift" {
   // The mean score goes 3, 4, 4.4, 3.5, 3.33 and 6, and one gene is 12.5 points.
   expect Step.all.map(step => record.shift(step, :grip)) == [12_500, 5000, -11_250, -2084, 33_334]
   expect Step.all.all(step => record.shift(step, :coat) == 0)
+
+  // Each of the sowing's two losses did half of its shift.
+  expect [End.pecked, End.asleep, End.smothered].map(loss => record.push(:sowing, loss, :grip))
+    == [16_666, 16_666, 0]
+  expect record.push(:swirling, :blown, :grip) == -11_250
 }
 
 test "supper is what the household eats, less the husk" {
