@@ -1,3 +1,4 @@
+import json
 import test_tabs { css, wait }
 import ./helpers { heading, open_game, play_season }
 import ./rules/diary { Diary }
@@ -43,6 +44,18 @@ test "a century of beating early leaves a wild grass" {
   wait(3s)
   expect tab.is_visible("Still a wild grass")
   expect tab.is_visible("What changed in seasons 1 to 100")
+}
+
+test "a gardener who did the utmost isn't told to have done more" {
+  set_time_limit(120s)
+
+  // One lean year leaves this garden a single plant, without the genes for a crop.
+  utmost = Habits { day: 30, tool: :cut, swirl: 10, depth: 8 }
+  tab = open_game()
+  tab.store(:local, "garden", json.encode(Diary { number: 97, seasons: List.filled(100, utmost) }))
+  expect tab.is_visible("Still a wild grass")
+  expect not tab.has_text(css(".ending"), "it would be another story")
+  expect tab.has_text(css(".ending"), "a lean year can lose the genes")
 }
 
 test "a grass that's only half a crop is told which half" {
