@@ -58,6 +58,13 @@ test "a gardener who did the utmost isn't told to have done more" {
   expect tab.has_text(css(".ending"), "a lean year can lose the genes")
 }
 
+// A moral is chosen by the plants alone, so it has to be true whatever the habits were.
+test "no moral promises that other habits would have made a crop" {
+  verdict = each(Verdict.all)
+  expect not moral(verdict).contains("would")
+  expect moral(verdict).contains("can lose the genes") == (verdict != :crop)
+}
+
 test "a grass that's only half a crop is told which half" {
   expect title(:tame_but_thin).starts_with("Tame") and moral(:tame_but_thin).contains("still small")
   expect title(:plump_but_wild).contains("fat wild")
