@@ -12,9 +12,9 @@ table title(verdict: Verdict) -> Str {
 
 table moral(verdict: Verdict) -> Str {
   :crop           => "It stands plump on the stalk and waits for someone to come. You only ever meant to get supper."
-  :tame_but_thin  => "It waits on the stalk for you, but its seed is still small. A harder swirl or a deeper furrow would have fattened it."
-  :plump_but_wild => "Its seed is plump, but it still scatters it. A sickle, or a later harvest, would have favored heads that hold on."
-  :wild           => "It could get along without you. Cut it late, swirl hard and sow deep, and it would be another story."
+  :tame_but_thin  => "It waits on the stalk for you, but its seed is still small. A hard swirl and a deep furrow favor plump seed, though a lean year can lose the genes for it."
+  :plump_but_wild => "Its seed is plump, but it still scatters it. A sickle and a late harvest favor heads that hold on, though a lean year can lose the genes for them."
+  :wild           => "It could get along without you. Cutting late, swirling hard and sowing deep favor a crop, though a lean year can lose the genes for one."
 }
 
 pub view Ending(on.restart) {
