@@ -1,6 +1,6 @@
 import json
 import test_tabs { css, wait }
-import ./helpers { heading, open_game, play_season }
+import ./helpers { counts, heading, open_game, play_season }
 import ./rules/diary { Diary }
 import ./rules/habits { Habits }
 
@@ -44,6 +44,17 @@ test "a century of beating early leaves a wild grass" {
   wait(3s)
   expect tab.is_visible("Still a wild grass")
   expect tab.is_visible("What changed in seasons 1 to 100")
+}
+
+test "after the last season, the keyboard can still move the sun and see what falls" {
+  set_time_limit(120s)
+  seasons = List.filled(100, Habits { day: 10, tool: :beat, swirl: 0, depth: 0 })
+  tab = open_game(seasons: seasons)
+  crop = Diary { number: 7, seasons }.replay().crop()
+  expect counts(tab)[1] == crop.count(seed => seed.is_shed_by(10))
+  tab.press_in("Day of the summer", "end")
+  expect counts(tab)[1] == crop.count(seed => seed.is_shed_by(30))
+  expect tab.is_visible("day 30")
 }
 
 test "a gardener who did the utmost isn't told to have done more" {
