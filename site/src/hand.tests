@@ -80,6 +80,25 @@ test "dragging the stick sets the depth, but not once the seed is up" {
   expect tab.value("How deep to sow") == "6"
 }
 
+// What each slider that can be moved holds.
+fn sliders(tab: BrowserTab) -> List<Text> {
+  ["day", "swirl", "depth"]
+    .map(id => css("input#{id}:enabled"))
+    .filter(slider => tab.count(slider) > 0)
+    .map(slider => tab.value(slider))
+}
+
+test "wherever the picture can be dragged, there's a slider that moves with it" {
+  set_time_limit(240s)
+  (seasons, steps) = each((0, 0), (0, 1), (0, 2), (0, 3), (100, 0))
+  tab = open_game(seasons: List.filled(seasons, Habits {}))
+  for _ in 0..steps { take_step(tab) }
+  (screen, before) = (tab.screen(), sliders(tab))
+  go_round(tab, 8, 100ms)
+  expect (tab.screen() != screen) == (tab.count(css(".hint")) == 1)
+  expect (tab.screen() != screen) == (sliders(tab) != before)
+}
+
 test "a second finger is ignored, and a touch that's interrupted changes nothing" {
   tab = open_game(has_touch: true)
   right = tab.bounding_box(css("#stage")).width - 5.0
