@@ -1,4 +1,5 @@
 // What takes the panel's place after the hundredth season.
+import ./panel { DaySlider }
 import ./play
 import ./rules/garden { Garden, season_count }
 import ./rules/verdict { Verdict, mean_milligrams, percent_shed }
@@ -42,6 +43,7 @@ pub view Ending(on.restart) {
       </Figure>
       <Figure label="Parents you chose">"0"</Figure>
     </dl>
+    <div><DaySlider label="Day of the summer"/></div>
     <button class="primary" on.click={on.restart()}>"Try other habits on a new patch"</button>
   </section>
 }

@@ -18,10 +18,10 @@ progress { flex: 1; min-width: 0; height: 6px }
   transition: background-color 0.3s;
 }
 .habit.current { background: #f5e6c0; box-shadow: inset 0 0 0 1px #e3c98c }
-.habit p { display: flex; align-items: baseline; justify-content: space-between; margin: 0 }
-.habit label { font-size: 1rem; font-weight: 400 }
+.caption { display: flex; align-items: baseline; justify-content: space-between; margin: 0 }
+.caption label { font-size: 1rem; font-weight: 400 }
 .habit:disabled p { color: var(--faint-ink) }
-.habit input { width: 100% }
+input { width: 100% }
 .segmented { display: flex; width: 100%; margin-top: 4px; background: rgb(120 85 30 / 0.12) }
 .segmented button { flex: 1 }
 

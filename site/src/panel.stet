@@ -66,15 +66,7 @@ view Habit(scene: Scene, children: view()) {
 
 view HarvestHabits() {
   <Habit scene={:field}>
-    <p><label for="day">"When to harvest"</label> <b>"day {play.habits.day}"</b></p>
-    <input
-      id="day"
-      type="range"
-      min={first_day}
-      max={last_day}
-      value={play.habits.day}
-      on.input={play.choose(Habits { ..play.habits, day: value })}
-    />
+    <DaySlider label="When to harvest"/>
     <div class="segmented" role="group" aria-label="How to gather">
       for tool in Tool.all {
         <button
@@ -88,9 +80,21 @@ view HarvestHabits() {
   </Habit>
 }
 
+pub view DaySlider(label: Str) {
+  <p class="caption"><label for="day">{label}</label> <b>"day {play.habits.day}"</b></p>
+  <input
+    id="day"
+    type="range"
+    min={first_day}
+    max={last_day}
+    value={play.habits.day}
+    on.input={play.choose(Habits { ..play.habits, day: value })}
+  />
+}
+
 view SwirlHabit() {
   <Habit scene={:tray}>
-    <p>
+    <p class="caption">
       <label for="swirl">"How hard to swirl"</label> <b>"{play.habits.swirl} of {hardest_swirl}"</b>
     </p>
     <input
@@ -106,7 +110,9 @@ view SwirlHabit() {
 
 view DepthHabit() {
   <Habit scene={:soil}>
-    <p><label for="depth">"How deep to sow"</label> <b>"{play.habits.depth} cm"</b></p>
+    <p class="caption">
+      <label for="depth">"How deep to sow"</label> <b>"{play.habits.depth} cm"</b>
+    </p>
     <input
       id="depth"
       type="range"
