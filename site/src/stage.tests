@@ -1,5 +1,5 @@
 import test_tabs { BrowserTab, TestColor, css, wait }
-import ./helpers { open_game, take_step }
+import ./helpers { counts, open_game, take_step }
 import ./rules/habits { Habits }
 
 with test_tabs
@@ -38,6 +38,28 @@ test "the furrow is as deep as the habit says" {
   // The surface is at 215, and a centimeter is 28.
   expect color(tab, 500.0, 215.0 + 5.0 * 28.0) == furrow
   expect color(tab, 500.0, 215.0 + 7.0 * 28.0) != furrow
+}
+
+test "the furrow holds the seeds that were scooped, evenly spaced, and no others" {
+  set_time_limit(120s)
+
+  // The early harvest doesn't fill the scoop, and the other leaves some for supper.
+  (harvest_day, is_full) = each(("4", false), ("18", true))
+  tab = open_game()
+  tab.type("When to harvest", harvest_day)
+  tab.type("How deep to sow", "6")
+  take_step(tab)
+  take_step(tab)
+  wait(1s)
+  scooped = counts(tab)[5]
+  expect scooped >= 12 and (scooped == 120) == is_full
+
+  // Every third seed lies higher than the rest, in a row that starts at 166 and is 753 long.
+  (spacing, height) = (753.0 / F64(scooped), 215.0 + 6.0 * 28.0 - 6.0)
+  for seed in 0..12 by 3 {
+    x = 166.0 + spacing * (F64(seed) + 0.5)
+    expect color(tab, x, height) != furrow and color(tab, x + 1.5 * spacing, height) == furrow
+  }
 }
 
 test "a step that's skipped partway leaves the next scene at its start" {
