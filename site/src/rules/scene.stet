@@ -39,7 +39,13 @@ pub fn Scene.revise(self, habits: Habits, wanted: Habits) -> Habits {
 
 // The seeds whose fates have been seen. Those that were shed are on the ground from the start.
 pub fn Scene.settled(self, outcomes: [Outcome]) -> List<Outcome> {
-  claim if self == :spring { result == outcomes }
+  claim match self {
+    :field => result == outcomes.filter(each => each.end == :shed)
+    :tray => result == outcomes.filter(each => each.end is :shed | :green | :spilled | :clung)
+    :soil =>
+      result == outcomes.filter(each => each.end is not :pecked | :asleep | :smothered | :sprouted)
+    :spring => result == outcomes
+  }
 
   outcomes.filter(outcome => {
     self == :spring or outcome.end == :shed or outcome.end.steps_survived < @steps_done
