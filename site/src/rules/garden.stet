@@ -19,15 +19,39 @@ pub type Garden {
   pub readonly wild: Tally,
   pub readonly plants: List<Genes>,
   pub readonly records: List<Record>,
+  // The plants that bore each recorded season's crop, so that going back takes no growing.
+  parents: List<List<Genes>>,
 }
   claim 1 <= @plants.size <= scoop_size
-  claim @records.size <= season_count
+  claim @records.size <= season_count and @parents.size == @records.size
 
   // The last tally is of the plants that are standing now.
   claim @tally_after(@records.size) == Tally.of(@plants)
 
   // No trait moves between one season's sowing and the next one's crop.
   claim every season, record in @records { is_multiplied(record.crop(), @tally_after(season)) }
+
+  // What's claimed of the standing plants held for those of each earlier season.
+  claim every season, plants in @parents {
+    1 <= plants.size <= scoop_size and @tally_after(season) == Tally.of(plants)
+  }
+
+  // It began as its number's wild grass, and each season follows from the one before.
+  claim @plants_after(0) == wild_grass(@number)
+  claim every season, record in @records {
+    is_season(crop_of(@number, season, @parents[season]), record, @plants_after(season + 1))
+  }
+
+spec fn is_season(crop: [Seed], record: Record, seedlings: [Genes]) -> Bool {
+  outcomes = harvest.handle(crop, record.habits)
+  outcomes.any(each => each.end == :sprouted)
+    and record == Record.of(record.habits, outcomes)
+    and seedlings == harvest.survivors(outcomes, step_count)
+}
+
+spec fn Garden.plants_after(self, season: Int) -> [Genes] {
+  if season < @parents.size { @parents[season] } else { @plants }
+}
 
 pub spec fn is_multiplied(crop: Tally, plants: Tally) -> Bool {
   crop.seeds == plants.seeds * seeds_per_head
@@ -37,9 +61,27 @@ pub spec fn is_multiplied(crop: Tally, plants: Tally) -> Bool {
 pub fn Garden.new(number: u32) -> Garden {
   claim result.number == number and result.records.is_empty()
 
+  plants = wild_grass(number)
+  Garden { number, wild: Tally.of(plants), plants, records: [], parents: [] }
+}
+
+fn wild_grass(number: u32) -> List<Genes> {
   var rng = random.stream(number, 0)
-  plants = List.filled_by(wild_plants, _ => Genes.wild(edit rng))
-  Garden { number, wild: Tally.of(plants), plants, records: [] }
+  List.filled_by(wild_plants, _ => Genes.wild(edit rng))
+}
+
+// The garden as it was after this many seasons.
+pub fn Garden.rewound_to(self, season: Int) -> Garden {
+  require 0 <= season <= @records.size
+  claim result.number == @number and result.wild == @wild and result.records == @records[..season]
+
+  Garden {
+    number: @number,
+    wild: @wild,
+    plants: if season < @parents.size { @parents[season] } else { @plants },
+    records: @records[..season],
+    parents: @parents[..season],
+  }
 }
 
 pub fn Garden.is_finished(self) -> Bool { @records.size == season_count }
@@ -56,9 +98,11 @@ pub fn Garden.tally_after(self, season: Int) -> Tally {
 }
 
 // The seeds on the plants that are standing now.
-pub fn Garden.crop(self) -> List<Seed> {
-  var rng = random.stream(@number, @records.size + 1)
-  harvest.grow_crop(@plants, edit rng)
+pub fn Garden.crop(self) -> List<Seed> { crop_of(@number, @records.size, @plants) }
+
+fn crop_of(number: u32, seasons_done: Size, plants: [Genes]) -> List<Seed> {
+  var rng = random.stream(number, seasons_done + 1)
+  harvest.grow_crop(plants, edit rng)
 }
 
 // Plays a season. If nothing would come up, or it's past the last one, this changes nothing and
@@ -84,7 +128,7 @@ pub fn Garden.play(edit self, habits: Habits) -> Bool {
   if not handled.any(outcome => outcome.end == :sprouted) { return false }
   (record, seedlings) = close_season(@plants, crop, habits, handled)
   @records.push(record)
-  @plants = seedlings
+  @parents.push(replace(edit @plants, seedlings))
   true
 }
 

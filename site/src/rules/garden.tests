@@ -43,3 +43,13 @@ test "each season has its own luck, and each garden too" {
   rolls = garden.crop().sorted_by(seed => seed.place).map(seed => seed.luck)
   expect rolls[..10] != first.sorted_by(seed => seed.place).map(seed => seed.luck)[..10]
 }
+
+test "a garden that's rewound is just as it was then" (number: u32, seasons: [Habits; 4]) {
+  set_time_limit(120s)
+  var garden = Garden(number), earlier: List<Garden> = [Garden(number)]
+  for season in seasons {
+    if garden.play(season) { earlier.push(garden) }
+  }
+
+  for season, then in earlier { expect garden.rewound_to(season) == then }
+}
