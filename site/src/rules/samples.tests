@@ -1,7 +1,10 @@
-// Seeds made to order, and a saved diary, for the tests.
+// Seeds and patches made to order, and a saved diary, for the tests.
+import ./diary { Diary }
+import ./garden { Garden }
 import ./genes { Genes, Score }
 import ./habits { Habits }
 import ./harvest { Outcome }
+import ./other { OtherPatch, Plan }
 import ./reason { Reason }
 import ./record { Record }
 import ./seed { End, Luck, Seed }
@@ -67,3 +70,17 @@ pub const first_saved_diary = `{"number":987654321,"seasons":[`
   + `{"day":9,"tool":"beat","swirl":0,"depth":0},`
   + `{"day":30,"tool":"cut","swirl":10,"depth":8},`
   + `{"day":21,"tool":"beat","swirl":2,"depth":2}]}`
+
+pub const century = List.filled(100, Habits { day: 18, tool: :cut, swirl: 5, depth: 3 })
+
+// Parted from garden 7 at Wild, a patch with these habits dies out in season 3.
+pub const ruinous = Habits { day: 3, tool: :cut, swirl: 10, depth: 8 }
+
+pub fn garden_7(seasons: List<Habits>) -> Garden { Diary { number: 7, seasons }.replay() }
+
+// The other patch, once it has caught up or died out.
+pub fn grown_beside(mine: Garden, plan: Plan) -> OtherPatch {
+  var patch = OtherPatch.parted_from(mine, plan) else panic("there's no such specimen")
+  while patch.is_behind(mine) { patch.grow(mine) }
+  patch
+}
