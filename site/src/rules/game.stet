@@ -3,6 +3,7 @@
 import ./garden { Garden }
 import ./habits { Habits }
 import ./harvest { Outcome }
+import ./other { OtherPatch, Plan }
 import ./record { Record }
 import ./scene { Scene }
 import ./seed { Seed }
@@ -13,6 +14,7 @@ pub type Game {
   pub readonly scene: Scene,
   // Whether the scene's step is playing out.
   pub readonly is_working: Bool,
+  pub readonly other: OtherPatch?,
   // This is kept so that it needn't be grown again whenever a habit changes.
   crop: List<Seed>,
 }
@@ -39,6 +41,37 @@ pub type Game {
 
   // The garden changes only by recording the season that the player was watching.
   claim every method { @garden == old @garden or has_recorded(old self, self) }
+
+  // The other patch shares the garden's past up to the parting, and is never ahead.
+  claim if @other is some(patch) { patch.is_beside(@garden) }
+
+  // It gains a season whenever the garden does, and otherwise changes only by itself.
+  claim every method {
+    if @garden != old @garden {
+      keeps_pace(old @other, @other)
+    } else {
+      @other == old @other or is_same_play(old self, self)
+    }
+  }
+
+spec fn keeps_pace(before: OtherPatch?, after: OtherPatch?) -> Bool {
+  was = before else return after is none
+  now = after else return false
+  if was.death is none {
+    now.plan == was.plan and now.seasons() == was.seasons() + 1
+  } else {
+    now == was
+  }
+}
+
+// Whether the player has the same garden and habits, and is at the same place in the same season.
+spec fn is_same_play(before: Game, after: Game) -> Bool {
+  after.garden == before.garden
+    and after.habits == before.habits
+    and after.scene == before.scene
+    and after.is_working == before.is_working
+    and after.crop == before.crop
+}
 
 // The season's seeds and their ends, which `outcomes` gives to the page in another order.
 spec fn Game.watched(self) -> [Outcome] { harvest.handle(@crop, @habits) }
@@ -84,11 +117,11 @@ spec fn has_recorded(before: Game, after: Game) -> Bool {
 
 // Begins the garden's next season, with the habits of its last.
 pub fn Game.new(take garden: Garden) -> Game {
-  claim result.garden == garden and result.steps_begun() == 0
+  claim result.garden == garden and result.steps_begun() == 0 and result.other is none
 
   habits = garden.records.last()?.habits else Habits {}
   crop = garden.crop()
-  Game { garden, habits, scene: :field, is_working: false, crop }
+  Game { garden, habits, scene: :field, is_working: false, other: none, crop }
 }
 
 // What would become of each seed with the habits as they are now, in the order of their places.
@@ -144,8 +177,35 @@ pub fn Game.finish_season(edit self) -> Bool {
 
   if @garden.is_finished() { return false }
   has_come_up = @garden.play(@habits)
-  if has_come_up { @crop = @garden.crop() }
+  if has_come_up {
+    @crop = @garden.crop()
+    if edit @other is some(patch) { patch.grow(@garden) }
+  }
+
   @scene = if has_come_up { :field } else { :spring }
   @is_working = false
   has_come_up
+}
+
+// Sets up, changes or removes the other patch. There's none if its parting hasn't been reached.
+pub fn Game.plan_other(edit self, wanted: Plan?) {
+  claim is_same_play(old self, self)
+  claim if wanted is some(plan) and plan.parting <= @garden.records.size {
+    @other?.plan == plan
+  } else {
+    @other is none
+  }
+
+  if wanted == @other?.plan { return }
+  @other = if wanted is some(plan) { OtherPatch.parted_from(@garden, plan) } else { none }
+}
+
+pub fn Game.is_other_behind(self) -> Bool { @other is some(patch) and patch.is_behind(@garden) }
+
+// Brings the other patch one season nearer to the garden.
+pub fn Game.grow_other(edit self) {
+  claim is_same_play(old self, self)
+  claim if old @is_other_behind() { keeps_pace(old @other, @other) } else { @other == old @other }
+
+  if edit @other is some(patch) { patch.grow(@garden) }
 }
