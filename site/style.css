@@ -15,6 +15,9 @@
   --ink: #33261a;
   --faint-ink: #6b5a44;
   --rust: #8a4b1f;
+  --other-ink: #1f5f73;
+  --other-sheet: #eef4f1;
+  --other-rule: #a9c3c4;
   --background: light-dark(#fcf7ea, #1c1712);
   --card: light-dark(#fcf7ea, #1c1712);
   --popover: light-dark(#fcf7ea, #1c1712);

@@ -7,6 +7,7 @@ import ./panel { Panel }
 import ./play
 import ./rules/diary { Diary }
 import ./rules/game
+import ./setup { OtherSetup }
 import ./stage
 
 // A Game's claims would be no use if a handler could swap it for another. So one is made only from
@@ -61,6 +62,7 @@ view Page() {
       </div>
       if play.garden.is_finished() { <Ending on.restart={offer_new_patch()}/> } else { <Panel/> }
     </div>
+    <OtherSetup/>
     <Herbarium/>
     <Notebook/>
     <dialog.ConfirmDialog/>

@@ -6,8 +6,9 @@ import ./rules/game { Game }
 import ./rules/garden { Garden }
 import ./rules/habits { Habits }
 import ./rules/harvest
+import ./rules/other { Plan }
 
-live saved = storage.slot<Diary?>("garden", none, on.outside_change: take_up(saved_game()))
+live saved = storage.slot<Diary?>("garden", none, on.outside_change: follow_save())
 
 var game = saved_game()
 
@@ -21,6 +22,8 @@ pub live garden = @game.garden
 pub live habits = @game.habits
 pub live scene = @game.scene
 pub live is_working = @game.is_working
+pub live other_patch = @game.other
+pub live is_other_behind = @game.is_other_behind()
 pub live settled_as = @game.settled_as()
 pub live outcomes = @game.outcomes()
 pub live season = @garden.records.size + 1
@@ -52,13 +55,27 @@ fn next_scene() {
   @progress = 0.0
 }
 
-fn save() { @saved.set(Diary.of(@garden)) }
+fn save() { @saved.set(Diary.of(@garden, other: @other_patch?.plan)) }
 
 fn wild_garden() -> Garden { Garden(u32(Random.below(1_000_000_000))) }
-fn saved_game() -> Game { Game(@saved.value?.replay() else wild_garden()) }
 
-fn take_up(other: Game) {
-  @game = other
+fn saved_game() -> Game {
+  var loaded = Game(@saved.value?.replay() else wild_garden())
+  loaded.plan_other(@saved.value?.other)
+  loaded
+}
+
+// If another tab has changed only the other patch, the season that's under way here goes on.
+fn follow_save() {
+  if @saved.value is some(diary) and Diary.of(@garden, other: diary.other) == diary {
+    @game.plan_other(diary.other)
+  } else {
+    take_up(saved_game())
+  }
+}
+
+fn take_up(next: Game) {
+  @game = next
   @is_repeating = false
   @progress = 0.0
 }
@@ -110,5 +127,23 @@ task repeat_seasons {
   loop {
     await sleep(400ms)
     repeat_season()
+  }
+}
+
+// Sets up, changes or removes the other patch.
+pub fn plan_other(wanted: Plan?) {
+  // The garden is saved with the plan, and mustn't undo a season that another tab has just saved.
+  @saved.read_again()
+  @game.plan_other(wanted)
+  save()
+}
+
+// It catches up a season at a time, so that the page can be used meanwhile.
+task grow_other {
+  run while @is_other_behind
+
+  loop {
+    await sleep(10ms)
+    @game.grow_other()
   }
 }

@@ -1,6 +1,7 @@
 // Puts a change and its cause into words.
 import ./rules/cause { Cause, Manner }
 import ./rules/genes { Trait }
+import ./rules/other { OtherPatch }
 import ./rules/reason { Reason }
 import ./rules/record { point }
 import ./rules/seed { Step }
@@ -116,6 +117,12 @@ pub fn explain(change: Int, strongest: Cause?) -> Text {
   but = if is_overcome(change, found) { ", but the other steps together undid that" } else { "" }
   how = found.reason.map(how_it_happened) else "It was chance which seeds got through."
   "{step_name(found.manner.step)} shifted it most{but}. {how}"
+}
+
+// Such as "in season 3, at the sowing", or none if it hasn't died out.
+pub fn when_it_died(patch: OtherPatch) -> Text? {
+  death = try patch.death
+  "in season {patch.seasons()}, at the {step_name(death.step).lower_ascii()}"
 }
 
 // A level or a shift, to a tenth of a point.

@@ -1,18 +1,20 @@
-// What's saved: a garden's number, and the habits of each season. The plants aren't saved, but are
-// grown again from these, so even a diary that's been edited can't break a rule.
+// What's saved: a garden's number, the habits of each season, and the plan for any other patch. The
+// plants aren't saved, but are grown again from these, so even an edited diary can't break a rule.
 import json { Json }
 import ./garden { Garden }
 import ./habits { Habits }
 import ./harvest
+import ./other { Plan }
 
-pub data Diary { number: u32, seasons: List<Habits> = [] }
+pub data Diary { number: u32, seasons: List<Habits> = [], other: Plan? = none }
 pub Diary is Json
 
-pub fn Diary.of(garden: Garden) -> Diary {
+pub fn Diary.of(garden: Garden, other: Plan? = none) -> Diary {
   claim result.number == garden.number and result.seasons.size == garden.records.size
+  claim result.other == other
   claim every i, record in garden.records { result.seasons[i] == record.habits }
 
-  Diary { number: garden.number, seasons: garden.records.map(record => record.habits) }
+  Diary { number: garden.number, seasons: garden.records.map(record => record.habits), other }
 }
 
 pub fn Diary.begins_with(self, other: Diary) -> Bool {
