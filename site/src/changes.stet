@@ -1,7 +1,6 @@
 // The notebook's page on what changed: a card for each trait, with each step's share in it.
 import ./art/grain { Look }
 import ./herbarium { sheet_title }
-import ./play
 import ./reading
 import ./rules/balance { change_between }
 import ./rules/cause { cause_of, total_shift }
@@ -12,7 +11,7 @@ import ./rules/seed { Step }
 import ./specimen { Specimen }
 import ./words
 
-live seasons: List<Record> = play.garden.records[reading.from..reading.to]
+live seasons: List<Record> = reading.garden.records[reading.from..reading.to]
 
 // All the cards' bars are to one scale, so that they can be compared.
 live longest_bar = max(
@@ -60,13 +59,13 @@ view BeforeAndAfter() {
 
 view Plant(season: Int) {
   <figure>
-    <Specimen look={Look.average(play.garden.tally_after(season))}/>
+    <Specimen look={Look.average(reading.garden.tally_after(season))}/>
     <figcaption>{sheet_title(season)}</figcaption>
   </figure>
 }
 
 view TraitCard(trait: Trait) {
-  live change = change_between(play.garden, reading.from, reading.to, trait)
+  live change = change_between(reading.garden, reading.from, reading.to, trait)
   live strongest = cause_of(@seasons, trait)
 
   <article class="trait-{trait.name}">
@@ -104,14 +103,14 @@ view Extremes(trait: Trait) {
   <div class="pair">
     for level in [0, 100] {
       <figure>
-        <Specimen look={Look.average(play.garden.wild).having(trait, F64(level) / 100.0)}/>
+        <Specimen look={Look.average(reading.garden.wild).having(trait, F64(level) / 100.0)}/>
         <figcaption>"At {level}"</figcaption>
       </figure>
     }
   </div>
 }
 
-fn level_after(season: Int, trait: Trait) -> Int { play.garden.tally_after(season).level(trait) }
+fn level_after(season: Int, trait: Trait) -> Int { reading.garden.tally_after(season).level(trait) }
 
 view Bar(step: Step, shift: Int, is_named: Bool) {
   <div class.named={is_named}>
@@ -130,7 +129,7 @@ view Bar(step: Step, shift: Int, is_named: Bool) {
 
 // The trait's level after each season so far, with the seasons that are being read shaded.
 view History(trait: Trait) {
-  live trail = List.filled_by(play.garden.records.size + 1, season => {
+  live trail = List.filled_by(reading.garden.records.size + 1, season => {
     "{season},{words.points(100 * point - level_after(season, trait))}"
   })
 

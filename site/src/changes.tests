@@ -3,6 +3,8 @@ import ./helpers { open_game, play_season }
 import ./rules/garden { Garden }
 import ./rules/habits { Habits }
 import ./rules/harvest { Outcome }
+import ./rules/other { Plan }
+import ./rules/samples { century, ruinous }
 import ./rules/seed { End }
 
 with test_tabs
@@ -93,7 +95,7 @@ test "each card's bars, levels, named step and label are those of the seeds them
   tab = open_game(seasons: two_ways)
   expect title(tab) == "What changed in seasons 21 to 23"
   check_cards(tab, two_ways, 20)
-  tab.click(css(".sheet:nth-child(3)"))
+  tab.click(css(".pressing:nth-child(3) .sheet"))
   expect title(tab) == "What changed in seasons 11 to 20"
   check_cards(tab, two_ways[..20], 10)
   tab.click("Since the wild")
@@ -143,7 +145,7 @@ test "the seeds that were left after each step are added up over just the season
 
 test "a new patch closes the notebook's page on the old one" {
   tab = open_game(seasons: two_ways)
-  tab.click(css(".sheet:nth-child(3)"))
+  tab.click(css(".pressing:nth-child(3) .sheet"))
   tab.click("New patch")
   tab.click("Start again")
   expect title(tab) == "The wild grass"
@@ -176,11 +178,60 @@ test "a specimen's label is that of the card whose trait changed most in its ten
   set_time_limit(120s)
   tab = open_game(seasons: two_ways)
   for from in [0, 10] {
-    sheet = ".sheet:nth-child({from / 10 + 2})"
+    sheet = ".pressing:nth-child({from / 10 + 2}) .sheet"
     tab.click(css(sheet))
     trait = Trait.all.max_by(each => shifts_by_hand(two_ways[..from + 10], from, each).sum().abs())
       else panic("no traits")
     expect tab.texts(css(".trait-{trait.name} p b"))
       == [tab.texts(css("{sheet} b, {sheet} i")).join(" ")]
   }
+}
+
+test "the other patch's changes are read as mine are, and the title says whose they are" {
+  set_time_limit(120s)
+  tab = open_game(seasons: century[..10] + two_ways[..13], other: Plan {
+    parting: 10,
+    habits: two_ways[10],
+  })
+
+  instead = century[..10] + two_ways[10..]
+  tab.click("What changed")
+  expect title(tab) == "Your patch: What changed in seasons 21 to 23"
+  tab.click(css(".other .sheet"))
+  expect title(tab) == "The other patch: What changed in seasons 11 to 20"
+  expect tab.count(css(".herbarium [aria-pressed=true]")) == 1
+    and tab.count(css(".other [aria-pressed=true]")) == 1
+  check_cards(tab, instead[..20], 10)
+  tab.click(css(".other button.blank"))
+  check_cards(tab, instead, 20)
+  tab.click(css(".pressing:nth-child(2) > .sheet"))
+  expect title(tab) == "Your patch: What changed in seasons 1 to 10"
+  tab.click("The other patch")
+  expect title(tab) == "The other patch: What changed in seasons 1 to 10"
+  check_cards(tab, century[..10], 0)
+  tab.click("Remove it")
+  expect title(tab).starts_with("What changed") and tab.count(css(".of-other")) == 0
+}
+
+test "the other patch's changes since the wild take in the seasons that it shared" {
+  set_time_limit(120s)
+  tab = open_game(seasons: century, other: Plan {
+    parting: 50,
+    habits: Habits { swirl: 9, depth: 7 },
+  })
+
+  tab.click("What changed")
+  tab.click("The other patch")
+  expect title(tab) == "The other patch: What changed in seasons 1 to 100"
+  expect tab.texts(css(".trait-plumpness .levels")) == ["21.3 → 87.1"]
+  expect tab.texts(css(".trait-plumpness dd"))[4] == "+41.5"
+}
+
+test "the season in which the other patch died out gives no shifts" {
+  set_time_limit(120s)
+  tab = open_game(seasons: century[..12], other: Plan { parting: 0, habits: ruinous })
+  tab.click("What changed")
+  tab.click(css(".other .blank"))
+  expect title(tab) == "The other patch: What changed in seasons 1 to 2"
+  check_cards(tab, [ruinous, ruinous], 0)
 }

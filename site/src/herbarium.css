@@ -6,6 +6,16 @@
   padding: 4px 4px 8px;
 }
 
+/* A season's two specimens stay one above the other, wherever the row wraps. */
+.pressing, .other { display: grid; grid-template-columns: minmax(0, 1fr) }
+.two-rows .pressing { grid-row: span 2; grid-template-rows: subgrid }
+
+.other { --sheet: var(--other-sheet); --rule: var(--other-rule); --rust: var(--other-ink) }
+.other .blank { border-color: var(--other-rule) }
+.other .title { color: var(--other-ink) }
+.title span { display: block; font-weight: 700 }
+.parting { align-self: center; margin: 0; padding: 8px; color: var(--other-ink); font-style: italic; line-height: 1.2; text-align: center }
+
 .sheet, .blank {
   display: flex;
   flex-direction: column;
@@ -39,5 +49,5 @@ button:hover { background: #fffdf6 }
 /* Where eleven won't fit, the row wraps, and shows just the next of its empty places. */
 @media (max-width: 1240px) {
   .herbarium { grid-template-columns: repeat(auto-fill, minmax(102px, 1fr)) }
-  .blank + .blank { display: none }
+  .later { display: none }
 }

@@ -1,12 +1,14 @@
 import test_tabs { BrowserTab, css }
-import ./helpers { open_game, play_season }
+import ./helpers { open_game, play_season, set_up }
 import ./rules/habits { Habits }
+import ./rules/other { Plan }
+import ./rules/samples { century, ruinous }
 
 with test_tabs
 
-fn labels(tab: BrowserTab) -> List<Text> {
-  causes = tab.texts(css(".sheet i"))
-  changes = tab.texts(css(".sheet b"))
+fn labels(tab: BrowserTab, row: Str = ".pressing") -> List<Text> {
+  causes = tab.texts(css("{row} > .sheet i"))
+  changes = tab.texts(css("{row} > .sheet b"))
   List.filled_by(changes.size, i => "{changes[i]} {causes[i]}")
 }
 
@@ -39,9 +41,55 @@ fn redness(tab: BrowserTab, canvas: Str) -> Int {
 test "a specimen is drawn from its own season's plants, and redrawn when the notebook turns" {
   set_time_limit(120s)
   tab = open_game(seasons: List.filled(70, Habits { day: 24, swirl: 8, depth: 8 }))
-  wild = redness(tab, ".sheet:nth-child(1) canvas")
-  expect redness(tab, ".sheet:nth-child(8) canvas") > wild + 30
+  wild = redness(tab, ".pressing:nth-child(1) .sheet canvas")
+  expect redness(tab, ".pressing:nth-child(8) .sheet canvas") > wild + 30
   before = redness(tab, ".plants figure:first-child canvas")
   tab.click("Since the wild")
   expect redness(tab, ".plants figure:first-child canvas") < before - 30
+}
+
+test "with my own habits, the second row has the same labels as mine" {
+  set_time_limit(120s)
+  tab = open_game(seasons: century, other: Plan { parting: 0, habits: century[0] })
+  expect labels(tab, row: ".other").size == 10 and labels(tab, row: ".other") == labels(tab)[1..]
+}
+
+const deeper = Plan { parting: 50, habits: Habits { day: 18, tool: :cut, swirl: 9, depth: 7 } }
+
+test "the second row begins after the parting, and is labeled as that garden's own would be" {
+  set_time_limit(120s)
+  tab = open_game(seasons: century, other: deeper)
+  expect tab.texts(css(".other .sheet .title"))
+    == [60, 70, 80, 90, 100].map(season => "Other patch Season {season}")
+  expect labels(tab, row: ".other")[0] == "Plumper seed by sowing deep"
+  instead = open_game(seasons: century[..50] + List.filled(50, deeper.habits), browser: "instead")
+  expect labels(tab, row: ".other") == labels(instead)[6..]
+  last = ".pressing:nth-child(11)"
+  expect redness(tab, "{last} .other canvas") == redness(instead, "{last} canvas")
+  expect redness(tab, "{last} .other canvas") != redness(tab, "{last} > .sheet canvas")
+}
+
+test "each of its specimens is right under mine of the same season, on a phone too" {
+  set_time_limit(120s)
+  tab = open_game(seasons: century[..50], other: Plan { ..deeper, parting: 10 })
+  for width in [1400, 900, 375] {
+    tab.resize(width, 800)
+    for place in 3..=6 {
+      above = tab.bounding_box(css(".pressing:nth-child({place}) > .sheet"))
+      below = tab.bounding_box(css(".pressing:nth-child({place}) .other .sheet"))
+      expect (below.x - above.x).abs() < 1.0 and 0.0 < below.y - above.y - above.height < 12.0
+    }
+  }
+}
+
+test "its specimen is pressed when mine is, and one that has died out gets none" {
+  set_time_limit(120s)
+  tab = open_game(seasons: century[..9], other: Plan { ..deeper, parting: 0 })
+  expect labels(tab, row: ".other").is_empty()
+  play_season(tab)
+  expect labels(tab, row: ".other").size == 1
+  set_up(tab, 0, ruinous)
+  expect labels(tab, row: ".other").is_empty() and labels(tab).size == 2
+  expect tab.texts(css(".other .blank b, .other .blank i"))
+    == ["Died out", "in season 3, at the sowing"]
 }

@@ -1,8 +1,9 @@
 // The notebook's table of every season's habits, and of where its seeds went.
 import fields
 import extra/data_table
-import ./play
-import ./rules/record { Record }
+import ./reading
+import ./rules/habits { Habits }
+import ./rules/record { Ledger }
 
 pub data Line {
   season: Int,
@@ -18,23 +19,35 @@ pub data Line {
 
 pub Line is fields.Fields
 
-fn Line.of(season: Int, record: Record) -> Line {
-  (habits, ledger) = (record.habits, record.ledger)
+fn Line.of(season: Int, habits: Habits, ledger: Ledger, came_up: Int, bowls: Int) -> Line {
   Line {
     season,
     habits: "day {habits.day}, {habits.tool.name}, swirl {habits.swirl}, {habits.depth} cm",
-    seeds: record.crop().seeds,
+    seeds: ledger.total(),
     dropped: ledger.dropped,
     blown_away: ledger.blown_away,
     eaten: ledger.eaten,
     sown: ledger.sown,
-    came_up: record.seedlings().seeds,
-    bowls: record.bowls,
+    came_up,
+    bowls,
   }
 }
 
+fn all_lines() -> List<Line> {
+  var found = List<Line>()
+  for i, record in reading.garden.records {
+    found.push(Line.of(i + 1, record.habits, record.ledger, record.seedlings().seeds, record.bowls))
+  }
+
+  if reading.other_patch is some(patch) and patch.death is some(death) {
+    found.push(Line.of(patch.seasons(), patch.plan.habits, death.ledger, 0, death.bowls))
+  }
+
+  found
+}
+
 pub view SeedLedger() {
-  live lines = List.filled_by(play.garden.records.size, i => Line.of(i + 1, play.garden.records[i]))
+  live lines = all_lines()
   live columns = [
     data_table.column("season", "Season"),
     data_table.column("habits", "Habits", sortable: false),
@@ -51,7 +64,7 @@ pub view SeedLedger() {
   <div class="ledger">
     <data_table.Table
       table={@table}
-      label="Seed ledger"
+      label={if reading.whose == :other { "The other patch’s seed ledger" } else { "Seed ledger" }}
       cards={false}
       empty="Finish a season, and its seeds will be counted here."
     />

@@ -1,8 +1,10 @@
-import test_tabs { css, wait }
+import test_tabs { BrowserTab, css, wait }
 import ./helpers { counts, number, open_game, take_step }
 import ./rules/garden { Garden }
 import ./rules/habits { Habits }
 import ./rules/harvest { count_of }
+import ./rules/other { Plan }
+import ./rules/samples { century, ruinous }
 
 with test_tabs
 
@@ -58,4 +60,49 @@ test "the bar under the picture gives each fate its share of the seeds" {
     width = tab.bounding_box(css(".count .bar span:nth-child({i + 1})")).width
     expect (width - whole * F64(count) / 1260.0).abs() < 1.0
   }
+}
+
+// The whole of a patch's ledger, from its first season on. Switching patches keeps the table's
+// page.
+fn ledger_of(tab: BrowserTab, whose: Str) -> List<Text> {
+  tab.click("Seed ledger")
+  tab.click(whose)
+  expect tab.texts(css(".notebook h2"))[0].starts_with("{whose}: ")
+  while tab.is_visible("Previous page") and not tab.is_disabled("Previous page") {
+    tab.click("Previous page")
+  }
+
+  var rows = List<Text>()
+  loop {
+    rows.append(tab.texts(css(".ledger tbody tr > *")).chunks(9).map(cells => cells.join(" | ")))
+    if rows.last()?.starts_with("1 |") == true { return rows.reversed() }
+    tab.click("Next page")
+  }
+}
+
+test "with my own habits, the other patch's ledger is the same as mine" {
+  set_time_limit(120s)
+  tab = open_game(seasons: century, other: Plan { parting: 0, habits: century[0] })
+  mine = ledger_of(tab, "Your patch")
+  expect mine.size == 100 and ledger_of(tab, "The other patch") == mine
+}
+
+test "the other patch's ledger has the shared seasons, and then its own counts" {
+  set_time_limit(120s)
+  beating = Habits { tool: :beat }
+  tab = open_game(seasons: century[..12], other: Plan { parting: 0, habits: beating })
+  expect ledger_of(tab, "The other patch")[0]
+    .starts_with("1 | day 18, beat, swirl 5, 3 cm | 1260 | 258 | 224 | 658 | 120 | ")
+  helpers.set_up(tab, 10, beating)
+  (mine, other) = (ledger_of(tab, "Your patch"), ledger_of(tab, "The other patch"))
+  expect other.size == 12 and other[..10] == mine[..10]
+  expect other[10].starts_with("11 | day 18, beat") and mine[10].starts_with("11 | day 18, cut")
+}
+
+test "the season in which the other patch died out is the last in its ledger" {
+  set_time_limit(120s)
+  tab = open_game(seasons: century, other: Plan { parting: 0, habits: ruinous })
+  expect ledger_of(tab, "Your patch").size == 100
+  expect ledger_of(tab, "The other patch")[2..]
+    == ["3 | day 3, cut, swirl 10, 8 cm | 28 | 3 | 0 | 22 | 3 | 0 | 0"]
 }

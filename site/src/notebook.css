@@ -4,5 +4,9 @@
 .scroll-mark { position: absolute; top: 0; width: 1px; height: min(400px, 50vh) }
 
 header { display: flex; flex-wrap: wrap; align-items: center; justify-content: space-between; gap: 8px; min-height: 36px; margin: 12px 0 10px }
-h2 { margin: 0; font-size: 1.4rem }
+h2 { margin: 0 auto 0 0; font-size: 1.4rem }
+.whose { color: var(--rust) }
 .segmented { background: rgb(120 85 30 / 0.12) }
+
+/* The other patch's leaves are in its own colors. */
+.of-other { --sheet: var(--other-sheet); --rule: var(--other-rule); --rust: var(--other-ink) }

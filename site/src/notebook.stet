@@ -2,7 +2,7 @@
 import widgets/tabs
 import ./changes { Changes }
 import ./ledger { SeedLedger }
-import ./reading { Leaf }
+import ./reading { Leaf, Whose }
 
 live title = if reading.to == 0 {
   "The wild grass"
@@ -13,7 +13,7 @@ live title = if reading.to == 0 {
 }
 
 pub view Notebook() {
-  <section class="notebook" aria-label="Notebook">
+  <section class="notebook" class.of-other={reading.whose == :other} aria-label="Notebook">
     <div id="notebook-top" class="scroll-mark"></div>
     <tabs.Tabs
       id="notebook"
@@ -30,17 +30,35 @@ pub view Notebook() {
       match reading.leaf {
         :changes => {
           <header>
-            <h2>{@title}</h2> if reading.to > 0 { <Comparison/> }
+            <Title>{@title}</Title>
+            if reading.to > 0 { <Comparison/> }
           </header>
           <Changes/>
         }
         :ledger => {
-          <header><h2>"Every seed is dropped, blown away, eaten or sown"</h2></header>
+          <header><Title>"Every seed is dropped, blown away, eaten or sown"</Title></header>
           <SeedLedger/>
         }
       }
     </tabs.Panel>
   </section>
+}
+
+// With two patches, a leaf's title says whose it is, and there's a switch beside it.
+view Title(children: view()) {
+  <h2>
+    if reading.has_other { <span class="whose">"{reading.whose.label}: "</span> }
+    children()
+  </h2>
+  if reading.has_other {
+    <div class="segmented" role="group" aria-label="Whose patch to read">
+      for whose in Whose.all {
+        <button aria-pressed={reading.whose == whose} on.click={reading.read(whose)}>
+          {whose.label}
+        </button>
+      }
+    </div>
+  }
 }
 
 view Comparison() {

@@ -1,10 +1,23 @@
-// Which leaf and which seasons the notebook is open at.
+// Which leaf, whose patch and which seasons the notebook is open at.
 import ./play
-import ./rules/garden { seasons_per_pressing }
+import ./rules/garden { Garden, seasons_per_pressing }
 
 pub type Leaf = changes | ledger
 
+pub table Whose | label: Str {
+  mine  | "Your patch"
+  other | "The other patch"
+}
+
 pub var leaf = Leaf.changes
+pub var whose = Whose.mine
+
+pub live has_other = play.other_patch is not none
+
+// The patch that's being read, if it's the other one.
+pub live other_patch = if @whose == :other { play.other_patch } else { none }
+
+pub live garden: Garden = @other_patch?.garden else play.garden
 
 // The season of the specimen that was picked, or none to keep up with the patch.
 var picked: Int? = none
@@ -12,7 +25,7 @@ var picked: Int? = none
 pub var is_since_wild = false
 
 // The notebook compares the plants after season `from` with those after season `to`.
-pub live to = min(@picked else play.garden.records.size, play.garden.records.size)
+pub live to = min(@picked else @garden.records.size, @garden.records.size)
 
 pub live from = if @is_since_wild {
   0
@@ -20,13 +33,17 @@ pub live from = if @is_since_wild {
   max(@to - 1, 0) / seasons_per_pressing * seasons_per_pressing
 }
 
-pub fn pick(season: Int?) {
+pub fn pick(whose: Whose, season: Int?) {
+  @whose = whose
   @picked = season
   @leaf = :changes
 }
 
 pub fn turn_to(other: Leaf) { @leaf = other }
+pub fn read(whose: Whose) { @whose = whose }
 pub fn compare_with_wild(is_on: Bool) { @is_since_wild = is_on }
+
+pub fn is_open_at(whose: Whose, season: Int) -> Bool { @whose == whose and @to == season }
 
 // A new specimen opens the notebook at itself, and the last one opens it at the whole century.
 task turn_to_newest {
@@ -34,4 +51,10 @@ task turn_to_newest {
 
   @picked = none
   @is_since_wild = play.garden.is_finished()
+}
+
+task follow_other_patch {
+  restart on @has_other
+
+  @whose = :mine
 }

@@ -13,7 +13,6 @@ h2 { margin: 0; color: var(--other-ink); font-size: 1.2rem; white-space: nowrap 
 .caption { display: flex; align-items: baseline; justify-content: space-between; margin: 0; white-space: nowrap }
 .caption label { font-size: 1rem; font-weight: 400 }
 input, select { width: 100% }
-input { --primary: var(--other-ink); accent-color: var(--other-ink) }
 .segmented { display: flex; width: 100%; background: rgb(31 95 115 / 0.12) }
 .segmented button { flex: 1 }
 
