@@ -1,6 +1,8 @@
 // Puts a change and its cause into words.
 import ./rules/cause { Cause, Manner }
+import ./rules/gap { Gap }
 import ./rules/genes { Trait }
+import ./rules/habits { Habits, Tool }
 import ./rules/other { OtherPatch }
 import ./rules/reason { Reason }
 import ./rules/record { point }
@@ -117,6 +119,54 @@ pub fn explain(change: Int, strongest: Cause?) -> Text {
   but = if is_overcome(change, found) { ", but the other steps together undid that" } else { "" }
   how = found.reason.map(how_it_happened) else "It was chance which seeds got through."
   "{step_name(found.manner.step)} shifted it most{but}. {how}"
+}
+
+pub fn what_differs(trait: Trait, gap: Int) -> Text {
+  claim (result == "Little difference") == (-1000 < gap < 1000)
+
+  if is_slight(gap) {
+    "Little difference"
+  } else {
+    "{direction(trait, gap > 0)} in the other patch"
+  }
+}
+
+pub fn explain_gap(gap: Gap) -> Text {
+  named = gap.named else return "No step has any part in it."
+  how = match named.handling {
+    :luck => "and that was luck"
+    :alike => "though the patches were handled alike there"
+    :differently(least, most, other) => "with {both_settings(named.step, other, least, most)}"
+  }
+
+  but = if is_outweighed(gap.size(), named.part) { " The other steps outweighed it." } else { "" }
+  "{step_name(named.step)} has the largest part, {how}.{but}"
+}
+
+fn is_outweighed(gap: Int, part: Int) -> Bool {
+  require part != 0
+  claim result == ((gap >= 1000 and part < 0) or (gap <= -1000 and part > 0))
+
+  not is_slight(gap) and (gap > 0) != (part > 0)
+}
+
+fn both_settings(step: Step, other: Habits, least: Habits, most: Habits) -> Text {
+  match step {
+    :timing => "day {other.day} against your day {span(least.day, most.day)}"
+    :gathering if least.tool != most.tool => "{using(other.tool)} against your use of both tools"
+    :gathering => "{using(other.tool)} against your {using(least.tool)}"
+    :swirling => "swirl {other.swirl} against your {span(least.swirl, most.swirl)}"
+    :scooping => panic("the scoop has no setting")
+    :sowing => "{other.depth} cm against your {span(least.depth, most.depth)} cm"
+  }
+}
+
+fn using(tool: Tool) -> Str {
+  habit(if tool == :beat { :beating } else { :cutting })
+}
+
+fn span(least: Int, most: Int) -> Text {
+  if least == most { "{least}" } else { "{least} to {most}" }
 }
 
 // Such as "in season 3, at the sowing", or none if it hasn't died out.

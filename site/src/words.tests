@@ -1,3 +1,4 @@
+import ./rules/gap { Handling, Named }
 import ./rules/habits { Habits }
 import ./rules/harvest
 import ./rules/record { Record }
@@ -87,4 +88,45 @@ test "a card says that a shift was undone just when the trait didn't go its way"
     each((1, 5, false), (-1, -5, false), (0, 5, true), (0, -5, true), (-1, 5, true), (1, -5, true))
   expect explain(change, Cause { manner: :blind, shift, reason: none }).contains("undid")
     == is_undone
+}
+
+fn told(size: Int, step: Step, part: Int, handling: Handling) -> Text {
+  gap = Gap {
+    mine: 0,
+    other: size,
+    parts: List.filled(5, 0),
+    named: Named { step, part, handling },
+  }
+
+  "{what_differs(:coat, size)}. {explain_gap(gap)}"
+}
+
+test "a gap under a point is little, and only a larger one outweighs the named step" {
+  luck = "Scooping has the largest part, and that was luck."
+  outweighed = "{luck} The other steps outweighed it."
+  expect told(999, :scooping, -5000, :luck) == "Little difference. {luck}"
+  expect told(-999, :scooping, 5000, :luck) == "Little difference. {luck}"
+  expect told(1000, :scooping, 5000, :luck) == "Thicker coats in the other patch. {luck}"
+  expect told(-1000, :scooping, -5000, :luck) == "Thinner coats in the other patch. {luck}"
+  expect told(1000, :scooping, -5000, :luck) == "Thicker coats in the other patch. {outweighed}"
+  expect told(-1000, :scooping, 5000, :luck) == "Thinner coats in the other patch. {outweighed}"
+}
+
+test "both settings are given, mine as a range if it varied, or as both tools" {
+  other = Habits { day: 3, tool: :cut, swirl: 10, depth: 8 }
+  least = Habits { day: 12, tool: :beat, swirl: 0, depth: 1 }
+  most = Habits { day: 20, tool: :cut, swirl: 2, depth: 4 }
+  steps = [Step.timing, :gathering, :swirling, :sowing]
+  expect steps.map(step => both_settings(step, other, least, least)) == [
+    "day 3 against your day 12",
+    "cutting against your beating",
+    "swirl 10 against your 0",
+    "8 cm against your 1 cm",
+  ]
+  expect steps.map(step => both_settings(step, other, least, most)) == [
+    "day 3 against your day 12 to 20",
+    "cutting against your use of both tools",
+    "swirl 10 against your 0 to 2",
+    "8 cm against your 1 to 4 cm",
+  ]
 }

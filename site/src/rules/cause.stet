@@ -74,9 +74,14 @@ pub fn strongest_step(records: [Record], trait: Trait) -> Step? {
     }
   }
 
+  furthest_step(step => total_shift(records, step, trait))
+}
+
+// The earliest of the steps whose amount is furthest from zero, or none if they're all zero.
+pub fn furthest_step(amount: fn(Step) -> Int) -> Step? {
   var strongest: Step? = none, furthest = 0
   for step in Step.all {
-    distance = total_shift(records, step, trait).abs()
+    distance = amount(step).abs()
     if distance > furthest { (strongest, furthest) = (step, distance) }
   }
 
