@@ -11,8 +11,8 @@ pub view Cards(children: view()) {
   <div class="cards">children()</div>
 }
 
-pub view PlantsCard(children: view()) {
-  <article class="plants">children()</article>
+pub view PlantsCard(children: view(), is_large: Bool = false) {
+  <article class="plants" class.large={is_large}>children()</article>
 }
 
 pub view TraitCard(trait: Trait, figures: Str, children: view()) {
@@ -29,8 +29,8 @@ pub view Pair(children: view()) {
   <div class="pair">children()</div>
 }
 
-pub view Plant(look: Look, caption: Str) {
-  <figure>
+pub view Plant(look: Look, caption: Str, is_other: Bool = false) {
+  <figure class.of-other={is_other}>
     <Specimen look={look}/>
     <figcaption>{caption}</figcaption>
   </figure>
@@ -75,10 +75,10 @@ pub view Chart(label: Str, from: Int, to: Int, children: view()) {
 }
 
 // The trait's level after each season so far.
-pub view Trail(garden: Garden, trait: Trait) {
+pub view Trail(garden: Garden, trait: Trait, is_other: Bool = false) {
   live corners = List.filled_by(garden.records.size + 1, season => {
     "{season},{words.points(100 * point - garden.tally_after(season).level(trait))}"
   })
 
-  <polyline points="{@corners[0]} {@corners.join(" ")}"/>
+  <polyline class.of-other={is_other} points="{@corners[0]} {@corners.join(" ")}"/>
 }

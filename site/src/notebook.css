@@ -7,6 +7,7 @@ header { display: flex; flex-wrap: wrap; align-items: center; justify-content: s
 h2 { margin: 0 auto 0 0; font-size: 1.4rem }
 .whose { color: var(--rust) }
 .segmented { background: rgb(120 85 30 / 0.12) }
+.compare-at { display: flex; align-items: center; gap: 10px; font-size: 1rem; font-weight: 400; white-space: nowrap }
 
 /* The other patch's leaves are in its own colors. */
 .of-other { --sheet: var(--other-sheet); --rule: var(--other-rule); --rust: var(--other-ink) }

@@ -73,6 +73,11 @@ pub spec fn OtherPatch.is_beside(self, mine: Garden) -> Bool {
     and every season in 0..@plan.parting { @garden.records[season] == mine.records[season] }
 }
 
+// Whether it has a specimen of its own from this season.
+pub fn OtherPatch.has_pressed(self, season: Int) -> Bool {
+  @plan.parting < season <= @garden.records.size and season % seasons_per_pressing == 0
+}
+
 pub fn OtherPatch.is_behind(self, mine: Garden) -> Bool {
   claim result == (@death is none and @garden.records.size < mine.records.size)
 
