@@ -1,8 +1,11 @@
 // What takes the panel's place after the hundredth season.
 import ./panel { DaySlider }
 import ./play
+import ./reading { Whose }
 import ./rules/garden { Garden, season_count }
 import ./rules/verdict { Verdict, mean_milligrams, percent_shed }
+import ./setup
+import ./words
 
 table title(verdict: Verdict) -> Str {
   :crop           => "You’ve made a crop"
@@ -43,9 +46,38 @@ pub view Ending(on.restart) {
       </Figure>
       <Figure label="Parents you chose">"0"</Figure>
     </dl>
+    <BothEndings/>
     <div><DaySlider label="Day of the summer"/></div>
     <button class="primary" on.click={on.restart()}>"Try other habits on a new patch"</button>
   </section>
+}
+
+view BothEndings() {
+  if play.other_patch is some(patch) {
+    <div class="both">
+      <p><span>{Whose.mine.label}</span> <Outcome garden={play.garden}/></p>
+      <p class="other">
+        <span>{Whose.other.label}</span>
+        if words.when_it_died(patch) is some(when) {
+          <b>"Died out"</b>
+          <i>{when}</i>
+        } else if patch.garden.is_finished() {
+          <Outcome garden={patch.garden}/>
+        } else {
+          <b>"Still growing…"</b>
+        }
+      </p>
+    </div>
+  } else {
+    <button class="invite" on.click={setup.begin()}>"Try another patch beside this one"</button>
+  }
+}
+
+view Outcome(garden: Garden) {
+  last = garden.records[season_count - 1]
+
+  <b>{title(Verdict.of(last.seedlings()))}</b>
+  <i>"{last.bowls.with_noun("bowl", "bowls")} last year"</i>
 }
 
 view Figure(label: Str, children: view()) {

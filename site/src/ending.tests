@@ -1,8 +1,10 @@
 import json
-import test_tabs { css, wait }
-import ./helpers { counts, heading, open_game, play_season }
+import test_tabs { BrowserTab, css, wait }
+import ./helpers { counts, heading, let_it_grow, open_game, play_season, set_up }
 import ./rules/diary { Diary }
 import ./rules/habits { Habits }
+import ./rules/other { Plan }
+import ./rules/samples { century, ruinous }
 
 with test_tabs
 
@@ -80,4 +82,45 @@ test "a grass that's only half a crop is told which half" {
   expect title(:tame_but_thin).starts_with("Tame") and moral(:tame_but_thin).contains("still small")
   expect title(:plump_but_wild).contains("fat wild")
     and moral(:plump_but_wild).contains("still scatters")
+}
+
+fn outcomes(tab: BrowserTab) -> List<Text> { tab.texts(css(".both p > *")) }
+
+test "the ending invites another patch, and then gives its outcome beside mine" {
+  set_time_limit(120s)
+  tab = open_game(seasons: century)
+  tab.click("Try another patch beside this one")
+  expect tab.is_focused("Parts from yours at")
+    and not tab.is_visible("Try another patch beside this one")
+  tab.click("Beat it")
+  expect outcomes(tab)[3..] == ["The other patch", "Still growing…"]
+  let_it_grow()
+  mine: List<Text> = ["Your patch", "You’ve made a crop", "61 bowls last year"]
+  expect outcomes(tab) == mine + ["The other patch", "A fat wild grass", "50 bowls last year"]
+  set_up(tab, 0, ruinous)
+  expect outcomes(tab) == mine + ["The other patch", "Died out", "in season 3, at the sowing"]
+}
+
+test "the other patch ends as mine does" {
+  set_time_limit(120s)
+  tab = open_game(seasons: century[..99], other: Plan {
+    parting: 0,
+    habits: Habits { tool: :beat },
+  })
+
+  play_season(tab)
+  expect outcomes(tab)[4..] == ["A fat wild grass", "50 bowls last year"]
+}
+
+test "the other patch's sliders stay put as its outcome changes" {
+  set_time_limit(120s)
+  tab = open_game(seasons: century, other: Plan { parting: 0, habits: ruinous })
+  tab.resize(each(1300, 820, 340), 800)
+  below_top = tab.bounding_box(css("#other-day")).y - tab.bounding_box(css("h1")).y
+  tab.type("Its harvest day", "18")
+  for pause in [20ms, 2s] {
+    wait(pause)
+    expect (tab.bounding_box(css("#other-day")).y - tab.bounding_box(css("h1")).y - below_top).abs()
+      < 1.0
+  }
 }

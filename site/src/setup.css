@@ -4,6 +4,7 @@
 header { display: flex; align-items: center; justify-content: flex-end; gap: 0 14px }
 header p { margin: 0; color: var(--faint-ink); font-style: italic; line-height: 1.25 }
 header button { flex: none }
+#other-begin { border: 1px solid var(--other-rule); background: var(--other-sheet); color: var(--other-ink) }
 .open header { justify-content: space-between }
 .open header p { flex: 1 }
 h2 { margin: 0; color: var(--other-ink); font-size: 1.2rem; white-space: nowrap }
