@@ -17,13 +17,17 @@ live title = if reading.to == 0 {
 }
 
 table leaf_name(leaf: Leaf) -> Str {
-  :changes => "What changed"
-  :ledger => "Seed ledger"
+  :changes      => "What changed"
+  :ledger       => "Seed ledger"
   :side_by_side => "Side by side"
 }
 
 pub view Notebook() {
-  <section class="notebook" class.of-other={reading.whose == :other and reading.leaf != :side_by_side} aria-label="Notebook">
+  <section
+    class="notebook"
+    class.of-other={reading.whose == :other and reading.leaf != :side_by_side}
+    aria-label="Notebook"
+  >
     <div id="notebook-top" class="scroll-mark"></div>
     <tabs.Tabs
       id="notebook"
@@ -50,7 +54,11 @@ pub view Notebook() {
         :side_by_side => if play.other_patch is some(patch) and reading.compared is some(season) {
           <header>
             <h2>
-              if season == 0 { "Both patches in the wild" } else { "Both patches after season {season}" }
+              if season == 0 {
+                "Both patches in the wild"
+              } else {
+                "Both patches after season {season}"
+              }
             </h2>
             <CompareAt patch={patch}/>
           </header>

@@ -138,12 +138,14 @@ pub fn plan_other(wanted: Plan?) {
   save()
 }
 
-// It catches up a season at a time, so that the page can be used meanwhile.
+const seasons_at_a_time = 3
+
+// It catches up a little at a time, so that the page can be used meanwhile.
 task grow_other {
   run while @is_other_behind
 
   loop {
     await sleep(10ms)
-    @game.grow_other()
+    for _ in 0..seasons_at_a_time { @game.grow_other() }
   }
 }

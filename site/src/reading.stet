@@ -5,8 +5,8 @@ import ./rules/garden { Garden, seasons_per_pressing }
 pub type Leaf = changes | ledger | side_by_side
 
 pub table Whose | label: Str {
-  mine  | "Your patch"
-  other | "The other patch"
+  mine          | "Your patch"
+  other         | "The other patch"
 }
 
 pub var leaf = Leaf.changes
@@ -36,7 +36,13 @@ pub live from = if @is_since_wild {
 }
 
 // Side by side, the patches are compared at this specimen, or else after the other's last season.
-pub live compared_specimen: Int? = if @picked is some(season) and play.other_patch?.has_pressed(season) == true { season } else { none }
+pub live compared_specimen: Int? = if @picked is some(season)
+    and play.other_patch?.has_pressed(season) == true {
+  season
+} else {
+  none
+}
+
 pub live compared = @compared_specimen else play.other_patch?.garden.records.size
 
 pub fn pick(whose: Whose, season: Int?) {

@@ -1,4 +1,5 @@
 .note { color: var(--faint-ink) }
+.waiting { padding: 5em 0; color: var(--other-ink) }
 
 /* Each level has a sample of its line on the chart. */
 .key { display: flex; flex-wrap: wrap; justify-content: space-between; gap: 0 12px; font-variant-numeric: tabular-nums }

@@ -39,12 +39,17 @@ pub view SideBySide(patch: OtherPatch, season: Int) {
 view BothPlants(patch: OtherPatch, season: Int) {
   <PlantsCard is_large={true}>
     <Pair>
-      <Plant look={Look.average(play.garden.tally_after(season))} caption={Whose.mine.label}/>
-      <Plant
-        look={Look.average(patch.garden.tally_after(season))}
-        caption={Whose.other.label}
-        is_other={true}
-      />
+      // Painting them for each season on the way would take longer than the growing does.
+      if play.is_other_behind {
+        <i class="waiting">"The other patch is still growing…"</i>
+      } else {
+        <Plant look={Look.average(play.garden.tally_after(season))} caption={Whose.mine.label}/>
+        <Plant
+          look={Look.average(patch.garden.tally_after(season))}
+          caption={Whose.other.label}
+          is_other={true}
+        />
+      }
     </Pair>
     <p class="note">
       if words.when_it_died(patch) is some(when) { "The other patch died out {when}. " }

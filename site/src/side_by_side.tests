@@ -1,4 +1,4 @@
-import test_tabs { BrowserTab, css }
+import test_tabs { BrowserTab, css, wait }
 import ./helpers { let_it_grow, open_game, set_up }
 import ./rules/habits { Habits }
 import ./rules/other { Plan }
@@ -160,4 +160,15 @@ test "both patches fit a phone, on every leaf" {
     tab.click(leaf)
     expect not tab.overflows_horizontally(css("html"))
   }
+}
+
+test "while it catches up, the patches are compared as far as it has got, and drawn once it has" {
+  set_time_limit(120s)
+  tab = open_game(seasons: century[..50])
+  tab.click("Grow another patch")
+  wait(50ms)
+  season = helpers.number(title(tab).cut_last(' ').1 else "")
+  expect 0 < season < 50 and tab.is_visible("The other patch is still growing…")
+  let_it_grow()
+  expect title(tab) == "Both patches after season 50" and tab.count(css(".plants canvas")) == 2
 }
