@@ -34,6 +34,11 @@ tested claim if not @garden.records.is_empty() and not @saved.has_failed {
   @saved.value is some(diary) and diary.begins_with(Diary.of(@garden))
 }
 
+// So has the plan for any other patch.
+tested claim if @other_patch is some(patch) and not @saved.has_failed {
+  @saved.value?.other == patch.plan
+}
+
 pub fn current_diary() -> Diary { Diary.of(@game.garden) }
 
 pub fn choose(wanted: Habits) { @game.choose(wanted) }

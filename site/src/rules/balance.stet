@@ -14,7 +14,7 @@ pub fn change_between(garden: Garden, from: Int, to: Int, trait: Trait) -> Int {
 }
 
 // The share of the trait's eight genes that are on, in thousandths of a percent.
-spec fn level(tally: Tally, trait: Trait) -> Int { tally.score(trait) * 12_500 / tally.seeds }
+pub spec fn level(tally: Tally, trait: Trait) -> Int { tally.score(trait) * 12_500 / tally.seeds }
 
 // How far the level moved between two of each season's tallies, over all of these seasons.
 pub spec fn moved(records: [Record], from: Int, to: Int, trait: Trait) -> Int {
@@ -23,7 +23,7 @@ pub spec fn moved(records: [Record], from: Int, to: Int, trait: Trait) -> Int {
   records.sum(record => level(record.tallies[to], trait) - level(record.tallies[from], trait))
 }
 
-spec fn moved_by_steps(records: [Record], trait: Trait) -> Int {
+pub spec fn moved_by_steps(records: [Record], trait: Trait) -> Int {
   moved(records, 0, 1, trait)
     + moved(records, 1, 2, trait)
     + moved(records, 2, 3, trait)
@@ -31,7 +31,7 @@ spec fn moved_by_steps(records: [Record], trait: Trait) -> Int {
     + moved(records, 4, 5, trait)
 }
 
-proof fn seasons_join(garden: Garden, from: Int, to: Int, trait: Trait) {
+pub proof fn seasons_join(garden: Garden, from: Int, to: Int, trait: Trait) {
   require 0 <= from <= to <= garden.records.size
   claim moved_by_steps(garden.records[from..to], trait)
     == level(garden.tally_after(to), trait) - level(garden.tally_after(from), trait)

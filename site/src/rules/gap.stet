@@ -1,5 +1,5 @@
 // How far the other patch has come from the player's, and which step made the difference.
-import ./balance { moved }
+import ./balance { level, moved, moved_by_steps, seasons_join }
 import ./cause { furthest_step, total_shift }
 import ./garden { Garden }
 import ./genes { Trait }
@@ -27,8 +27,8 @@ pub fn Gap.of(mine: Garden, other: OtherPatch, season: Int, trait: Trait) -> Gap
   require other.plan.parting <= season <= min(other.garden.records.size, mine.records.size)
   spec my_seasons = mine.records[other.plan.parting..season]
   spec its_seasons = other.garden.records[other.plan.parting..season]
-  claim result.mine == mine.tally_after(season).level(trait)
-    and result.other == other.garden.tally_after(season).level(trait)
+  claim result.mine == level(mine.tally_after(season), trait)
+    and result.other == level(other.garden.tally_after(season), trait)
 
   // A step's part is its shift in the other patch less its shift in mine, and they add up.
   claim every step: Step {
@@ -60,6 +60,14 @@ pub fn Gap.of(mine: Garden, other: OtherPatch, season: Int, trait: Trait) -> Gap
     part: parts[Int(step)],
     handling: Handling.of(ours, other.plan.habits, step, trait),
   })
+
+  // Each patch's shifts add up to its own change since the parting, where the two were level.
+  prove parts.sum() == moved_by_steps(its_seasons, trait) - moved_by_steps(my_seasons, trait)
+  proof seasons_join(mine, other.plan.parting, season, trait)
+  proof seasons_join(other.garden, other.plan.parting, season, trait)
+  prove if other.is_beside(mine) {
+    other.garden.tally_after(other.plan.parting) == mine.tally_after(other.plan.parting)
+  }
 
   Gap {
     mine: mine.tally_after(season).level(trait),

@@ -132,6 +132,25 @@ pub fn Garden.play(edit self, habits: Habits) -> Bool {
   true
 }
 
+// A garden is decided by its number and its habits, however it was come by.
+pub proof fn same_habits_same_garden(a: Garden, b: Garden) {
+  require a.number == b.number and a.records.size == b.records.size
+  require every season, record in a.records { record.habits == b.records[season].habits }
+  claim a == b
+
+  same_until(a, b, a.records.size)
+}
+
+proof fn same_until(a: Garden, b: Garden, seasons: Int) {
+  require a.number == b.number and 0 <= seasons <= min(a.records.size, b.records.size)
+  require every season in 0..seasons { a.records[season].habits == b.records[season].habits }
+  claim every season in 0..=seasons { a.plants_after(season) == b.plants_after(season) }
+  claim every season in 0..seasons { a.records[season] == b.records[season] }
+  decreases seasons
+
+  if seasons > 0 { same_until(a, b, seasons - 1) }
+}
+
 fn close_season(
   plants: [Genes],
   crop: [Seed],

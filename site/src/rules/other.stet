@@ -1,6 +1,6 @@
 // The other patch: what the player's grass would have become with other habits.
 import json { Json }
-import ./garden { Garden, season_count, seasons_per_pressing }
+import ./garden { Garden, same_habits_same_garden, season_count, seasons_per_pressing }
 import ./habits { Habits }
 import ./harvest { Outcome }
 import ./record { Ledger, bowls_of_supper }
@@ -92,4 +92,19 @@ pub fn OtherPatch.grow(edit self, mine: Garden) {
 
   if not @is_behind(mine) or @garden.play(@plan.habits) { return }
   @death = Death.of(@plan.habits, harvest.handle(@garden.crop(), @plan.habits))
+}
+
+// Take any garden that has my number, and was played with my habits up to the parting and the
+// plan's from then on. The other patch is that garden, seed for seed.
+pub proof fn is_what_might_have_been(other: OtherPatch, mine: Garden, instead: Garden) {
+  require other.is_beside(mine)
+  require instead.number == mine.number and instead.records.size == other.garden.records.size
+  require every season, record in instead.records {
+    record.habits
+      == if season < other.plan.parting { mine.records[season].habits } else { other.plan.habits }
+  }
+
+  claim other.garden == instead
+
+  same_habits_same_garden(other.garden, instead)
 }
