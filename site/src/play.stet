@@ -1,4 +1,5 @@
 // The game's state, and everything that changes it.
+import json
 import storage
 import ./hand
 import ./rules/diary { Diary }
@@ -8,7 +9,9 @@ import ./rules/habits { Habits }
 import ./rules/harvest
 import ./rules/other { Plan }
 
-live saved = storage.slot<Diary?>("garden", none, on.outside_change: follow_save())
+const save_key = "garden"
+
+live saved = storage.slot<Diary?>(save_key, none, on.outside_change: follow_save())
 
 var game = saved_game()
 
@@ -138,7 +141,11 @@ task repeat_seasons {
 // Sets up, changes or removes the other patch.
 pub fn plan_other(wanted: Plan?) {
   // The garden is saved with the plan, and mustn't undo a season that another tab has just saved.
-  @saved.read_again()
+  // But a save that has been cleared or spoiled is no reason to give up the garden that's here.
+  if Storage.get(:local, save_key) is some(text) and json.try_decode<Diary>(text) is not none {
+    @saved.read_again()
+  }
+
   @game.plan_other(wanted)
   save()
 }

@@ -177,3 +177,11 @@ test "the keyboard sets it up, changes it and removes it, and keeps its place" {
   tab.press_in("Remove it", "enter")
   expect tab.is_focused("Grow another patch")
 }
+
+test "changing it doesn't lose the garden to a save that was quietly cleared or spoiled" {
+  set_time_limit(120s)
+  tab = open_game(seasons: century[..4], other: Plan { parting: 0, habits: beating })
+  tab.store(:local, "garden", each(none, some("spoiled")), is_heard: false)
+  tab.click("Cut it")
+  expect heading(tab) == "Season 5 of 100" and saved(tab).seasons == century[..4]
+}
