@@ -24,9 +24,10 @@ claim never uses Storage.set except [play.save]
 
 fn agrees_to_lose(patch: Diary) -> Bool {
   seasons = patch.seasons.size.with_noun("season", "seasons")
+  also = if play.other_patch is none { "" } else { " So will the other patch." }
   await dialog.confirm(
     "Start again with wild grass?",
-    detail: "This patch and its {seasons} of records will be gone.",
+    detail: "This patch and its {seasons} of records will be gone.{also}",
     accept: "Start again",
     is_destructive: true,
   )

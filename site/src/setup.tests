@@ -84,6 +84,7 @@ test "a new patch discards it, and a save from before there was one has none" {
   set_time_limit(120s)
   tab = open_game(seasons: century[..2], other: Plan { parting: 0, habits: beating })
   tab.click("New patch")
+  expect tab.has_text(css("dialog"), "will be gone. So will the other patch.")
   tab.click("Cancel")
   expect tab.is_visible("Remove it")
   tab.click("New patch")
