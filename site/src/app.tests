@@ -2,6 +2,7 @@ import test_tabs { css, wait }
 import ./helpers { counts, heading, news, open_game, take_step }
 
 import ./rules/habits { Habits }
+import ./rules/other { Plan }
 
 with test_tabs
 
@@ -65,6 +66,14 @@ test "the page fits a phone, with the picture and the main button on its first s
 test "clicking about at random breaks nothing" {
   set_time_limit(180s)
   tab = open_game(seasons: List.filled(8, Habits {}))
+  tab.run_random_steps(60)
+  expect counts(tab)[1..].sum() == counts(tab)[0]
+}
+
+test "nor does it with another patch, whether that lives or dies" {
+  set_time_limit(180s)
+  habits = each(Habits { tool: :beat }, Habits { day: 1, swirl: 10, depth: 8 })
+  tab = open_game(seasons: List.filled(18, Habits {}), other: Plan { parting: 10, habits })
   tab.run_random_steps(60)
   expect counts(tab)[1..].sum() == counts(tab)[0]
 }

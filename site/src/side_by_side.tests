@@ -172,3 +172,23 @@ test "while it catches up, the patches are compared as far as it has got, and dr
   let_it_grow()
   expect title(tab) == "Both patches after season 50" and tab.count(css(".plants canvas")) == 2
 }
+
+test "the specimen that I compare at stays picked as the other patch is grown again" {
+  set_time_limit(120s)
+  tab = open_game(seasons: century[..25], other: Plan { parting: 0, habits: beating })
+  tab.press_in("Compare at", "end")
+  set_up(tab, 0, Habits { swirl: 9 })
+  expect title(tab) == "Both patches after season 20" and tab.value("Compare at") == "20"
+}
+
+test "a finger sets it up and reads it" {
+  set_time_limit(120s)
+  tab = open_game(seasons: century[..10], has_touch: true)
+  tab.resize(375, 700)
+  tab.tap("Grow another patch")
+  tab.tap("Beat it")
+  let_it_grow()
+  expect named(tab, :grip) == "Gathering −28.5"
+  tab.tap(css(".other .sheet"))
+  expect title(tab) == "The other patch: What changed in seasons 1 to 10"
+}
