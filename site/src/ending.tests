@@ -101,6 +101,16 @@ test "the ending invites another patch, and then gives its outcome beside mine" 
   expect outcomes(tab) == mine + ["The other patch", "Died out", "in season 3, at the sowing"]
 }
 
+test "on a phone, taking up the invitation brings all of its controls into view" {
+  set_time_limit(120s)
+  tab = open_game(seasons: century)
+  tab.resize(360, 1000)
+  tab.click("Try another patch beside this one")
+  let_it_grow()
+  controls = tab.bounding_box(css(".setup"))
+  expect controls.y >= 0.0 and controls.y + controls.height <= 1001.0
+}
+
 test "the other patch ends as mine does" {
   set_time_limit(120s)
   tab = open_game(seasons: century[..99], other: Plan {

@@ -10,6 +10,7 @@ import ./words
 pub fn begin() {
   play.plan_other(Plan { parting: 0, habits: play.habits })
   Window.focus("other-parting")
+  Window.scroll_into_view("other-setup")
 }
 
 fn remove() {
@@ -28,7 +29,7 @@ live status = if play.other_patch is some(patch) and words.when_it_died(patch) i
 }
 
 pub view OtherSetup() {
-  <section class="setup" class.open={@plan is not none} aria-label="The other patch">
+  <section id="other-setup" class="setup" class.open={@plan is not none} aria-label="The other patch">
     if @plan is some(chosen) {
       <header>
         <h2>"The other patch"</h2>
