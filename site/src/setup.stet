@@ -29,7 +29,12 @@ live status = if play.other_patch is some(patch) and words.when_it_died(patch) i
 }
 
 pub view OtherSetup() {
-  <section id="other-setup" class="setup" class.open={@plan is not none} aria-label="The other patch">
+  <section
+    id="other-setup"
+    class="setup"
+    class.open={@plan is not none}
+    aria-label="The other patch"
+  >
     if @plan is some(chosen) {
       <header>
         <h2>"The other patch"</h2>
