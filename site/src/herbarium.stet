@@ -1,11 +1,12 @@
 // The row of pressed specimens, with the other patch's under it. Each is labeled with the most that
-// changed since the one before.
+// changed since the one before, or if that was luck, with the most that a habit did.
 import ./art/grain { Look }
 import ./play
 import ./reading { Whose }
 import ./rules/balance { change_between }
-import ./rules/cause { cause_of, most_changed }
+import ./rules/cause { cause_of }
 import ./rules/garden { Garden, season_count, seasons_per_pressing }
+import ./rules/label { labeled_trait }
 import ./rules/other { OtherPatch }
 import ./specimen { Specimen }
 import ./words
@@ -75,7 +76,7 @@ view Sheet(whose: Whose, garden: Garden, season: Int) {
       <i>"as you found it"</i>
     } else {
       from = season - seasons_per_pressing
-      trait = most_changed(garden.records[from..season])
+      trait = labeled_trait(garden.records[from..season])
       change = change_between(garden, from, season, trait)
       <b>{words.what_changed(trait, change)}</b>
       <i>{words.by_what(change, cause_of(garden.records[from..season], trait))}</i>

@@ -1,5 +1,5 @@
 import test_tabs { BrowserTab, css }
-import ./helpers { open_game, play_season, set_up }
+import ./helpers { let_it_grow, open_game, play_season, set_up }
 import ./rules/habits { Habits }
 import ./rules/other { Plan }
 import ./rules/samples { century, ruinous }
@@ -25,6 +25,61 @@ test "each specimen's label is about its own ten seasons" {
   beating = List.filled(10, Habits { day: 18, tool: :beat, swirl: 0, depth: 2 })
   tab = open_game(seasons: cutting + beating)
   expect labels(tab)[1..] == ["Tighter heads by cutting", "Looser heads by beating"]
+}
+
+fn finding(tab: BrowserTab, season: Int, trait: Str) -> Text {
+  tab.click(css(".pressing:nth-child({season / 10 + 1}) > .sheet"))
+  tab.click("Since the specimen before")
+  tab.texts(css(".trait-{trait} p b")).join("")
+}
+
+test "where a label would name luck it tells of a habit, and the cards still name the luck" {
+  set_time_limit(120s)
+  tab = open_game(seasons: century)
+  row = labels(tab)
+  expect row[0] == "Hillside grass as you found it"
+  expect row[1..5] == List.filled(4, "Tighter heads by cutting")
+  expect row[6] == "Shorter bristles by swirling steadily"
+  expect row[7..] == List.filled(4, "Thinner coats by sowing fairly deep")
+  expect finding(tab, 60, "plumpness") == "Plumper seed by luck in the scooping"
+
+  // At season 50 swirling's −4.9 on bristles is the largest, but the scoop shifted them by −8.7.
+  expect row[5] == "Plumper seed by sowing fairly deep"
+  expect finding(tab, 50, "bristles") == "Shorter bristles by luck in the scooping"
+}
+
+test "a label passes over a shift that the habit doesn't favor, or that the trait didn't follow" {
+  set_time_limit(120s)
+  tab = open_game(seasons: List.filled(70, Habits { day: 18, tool: :cut, swirl: 0, depth: 8 }))
+  expect labels(tab)[7] == "Thinner coats by sowing deep"
+}
+
+test "a label still names luck if no habit shifted anything by a point" {
+  set_time_limit(120s)
+  tab = open_game(seasons: List.filled(100, Habits { day: 18, tool: :cut, swirl: 0, depth: 2 }))
+  expect labels(tab)[10] == "Thicker coats by luck in the scooping"
+}
+
+test "of several ways of taking a step, a label names the one that did most of the shift" {
+  set_time_limit(120s)
+  varied = [(5, 9), (9, 2), (6, 8)].flat_map(((count, swirl)) => List.filled(count, Habits {
+    ..century[0],
+    swirl,
+  }))
+
+  tab = open_game(seasons: century[..50] + varied)
+  expect labels(tab)[7] == "Shorter bristles by swirling hard"
+}
+
+test "the other patch's labels tell of its own habits, and are the same after a reload" {
+  set_time_limit(120s)
+  tab = open_game(seasons: century)
+  set_up(tab, 0, Habits { day: 18, tool: :beat, swirl: 5, depth: 3 })
+  row = labels(tab, row: ".other")
+  expect row[5] == "Thinner coats by sowing fairly deep" and row[7] == "Looser heads by beating"
+  tab.reload()
+  let_it_grow()
+  expect labels(tab, row: ".other") == row
 }
 
 // The mean red of the seed up one side of a specimen's head. A thin, golden coat has the most.
