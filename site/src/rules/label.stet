@@ -1,10 +1,9 @@
 // Chooses the trait that a specimen's label tells of. The label's words are then those of that
-// trait's card, so it still names the step that shifted the trait most.
-import ./cause { Manner, cause_of, most_changed, total_change, total_shift }
+// trait's card, so what `cause_of` claims holds of it too: it names the step that shifted the
+// trait most, and a habit that the patch had in those seasons.
+import ./cause { cause_of, most_changed, total_change }
 import ./genes { Trait }
-import ./reason { Reason }
 import ./record { Record, point }
-import ./seed { Step }
 
 // The trait that changed most. If that was down to luck, it's the one that a habit shifted
 // furthest, if there is one.
@@ -24,28 +23,28 @@ pub fn labeled_trait(records: [Record]) -> Trait {
     }
   }
 
-  // The largest change is passed over only for one that a habit of these seasons really made. It's
-  // never for one that the blind scoop, or any other step, had more to do with.
-  claim result == most or any record in records {
-    any reason: Reason {
-      cause_of(records, result)?.manner == Manner.of(record.habits, reason.step)
-        and reason.trait == result
-        and (if reason.is_rise {
-          total_change(records, result) >= 1000
-        } else {
-          total_change(records, result) <= -1000
-        })
-        and every step: Step {
-          total_shift(records, step, result).abs()
-            <= total_shift(records, reason.step, result).abs()
-        }
-    }
-  }
+  // The largest change is never passed over for the work of the blind scoop.
+  claim result == most or cause_of(records, result)?.manner.step != :scooping
 
   largest = most_changed(records)
   if cause_of(records, largest)?.reason is not none { return largest }
   var chosen = largest, furthest = 0
-  for trait in Trait.all {
+  for at, trait in Trait.all {
+    invariant if furthest == 0 {
+      chosen == largest
+    } else {
+      Int(chosen) < at
+        and is_habits_work(records, chosen)
+        and furthest == named_shift(records, chosen)
+    }
+
+    invariant every other: Trait {
+      if Int(other) < at and is_habits_work(records, other) {
+        0 < named_shift(records, other) <= furthest
+          and (Int(other) >= Int(chosen) or named_shift(records, other) < furthest)
+      }
+    }
+
     size = shift_by_habit(records, trait) else continue
     if size > furthest { (chosen, furthest) = (trait, size) }
   }
@@ -55,6 +54,9 @@ pub fn labeled_trait(records: [Record]) -> Trait {
 
 // How far a habit shifted the trait, or none if that isn't a shift to tell of.
 fn shift_by_habit(records: [Record], trait: Trait) -> Int? {
+  claim (result is not none) == is_habits_work(records, trait)
+  claim if result is some(size) { size == named_shift(records, trait) and size >= 1000 }
+
   cause = try cause_of(records, trait)
   reason = try cause.reason
   change = total_change(records, trait)

@@ -1,8 +1,10 @@
+import ./cause { Manner }
 import ./diary { Diary }
 import ./genes { Genes }
 import ./habits { Habits }
+import ./reason { Reason }
 import ./samples { genes_with, outcome }
-import ./seed { End }
+import ./seed { End, Step }
 
 // A season in which this many seeds come up with `kept`, and one meets each of the other ends.
 fn season(count: Int, kept: Genes, lost: [(End, Genes)], habits: Habits = Habits {}) -> Record {
