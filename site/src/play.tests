@@ -1,6 +1,6 @@
 import json
 import test_tabs { css, open_tab, wait }
-import ./helpers { counts, heading, news, open_game, play_season, take_step }
+import ./helpers { counts, heading, news, open_game, play_season, saved_seasons, take_step }
 import ./rules/samples { first_saved_diary }
 
 with test_tabs
@@ -178,4 +178,28 @@ test "a drag can't change a habit once its step has begun, and the ledger has wh
   cells = tab.texts(css(".ledger tbody tr > *"))
   expect cells[1] == "day 30, cut, swirl 2, 1 cm"
     and cells[2..7].map(helpers.number) == watched[..5]
+}
+
+test "a tab that once couldn't save leaves the seasons that another saves later" {
+  set_time_limit(120s)
+  first = open_game(seasons: [Habits {}, Habits {}])
+  first.set_storage_full(true)
+  first.click("Beat with a stick")
+  play_season(first)
+  first.set_storage_full(false)
+  second = open_tab("/")
+  second.set_frame_rate(2)
+  for pressing in [10, 20] {
+    second.click("Keep these habits through season {pressing}")
+    wait(4s)
+  }
+
+  if each(true, false) {
+    first.click("Grow another patch")
+    expect saved_seasons(first) == List.filled(20, Habits {})
+    expect heading(first) == "Season 21 of 100" and first.is_visible("Remove it")
+  } else {
+    play_season(first)
+    expect saved_seasons(first) == List.filled(21, Habits {})
+  }
 }
