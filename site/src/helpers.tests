@@ -21,9 +21,11 @@ pub fn open_game(
   tab
 }
 
-pub fn saved_seasons(tab: BrowserTab) -> List<Habits> {
-  json.decode<Diary>(tab.stored(:local, "garden") else "").seasons
+pub fn saved_diary(tab: BrowserTab) -> Diary {
+  json.decode<Diary>(tab.stored(:local, "garden") else "")
 }
+
+pub fn saved_seasons(tab: BrowserTab) -> List<Habits> { saved_diary(tab).seasons }
 
 // The figures under the picture: all the seeds, the four fates, and those that are still held.
 pub fn counts(tab: BrowserTab) -> List<Int> { tab.texts(css(".count dd")).map(number) }

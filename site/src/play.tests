@@ -1,6 +1,8 @@
 import json
-import test_tabs { css, open_tab, wait }
-import ./helpers { counts, heading, news, open_game, play_season, saved_seasons, take_step }
+import test_tabs { BrowserTab, css, open_tab, wait }
+import ./helpers {
+  counts, heading, news, open_game, play_season, saved_diary, saved_seasons, take_step,
+}
 import ./rules/samples { first_saved_diary }
 
 with test_tabs
@@ -201,5 +203,65 @@ test "a tab that once couldn't save leaves the seasons that another saves later"
   } else {
     play_season(first)
     expect saved_seasons(first) == List.filled(21, Habits {})
+  }
+}
+
+type Doing = nothing | season | plan | new_patch
+
+const my_plan = Plan { parting: 0, habits: Habits {} }
+
+// Plays one season with the starting habits, or sets up or removes the other patch. Returns the
+// diary with that change.
+fn do_here(tab: BrowserTab, doing: Doing, diary: Diary) -> Diary {
+  if doing == :season {
+    tab.click(css("#repeat"))
+    if tab.is_visible("Stop here") { tab.click("Stop here") }
+    Diary { ..diary, seasons: diary.seasons + [Habits {}] }
+  } else if tab.is_visible("Remove it") {
+    tab.click("Remove it")
+    Diary { ..diary, other: none }
+  } else {
+    tab.click("Grow another patch")
+    Diary { ..diary, other: my_plan }
+  }
+}
+
+test "another tab's seasons or new patch always win, and otherwise unsaved seasons are kept" {
+  set_time_limit(240s)
+  (refused, last) = (each(Doing.nothing, Doing.season, Doing.plan), each(Doing.season, Doing.plan))
+  tab = open_game()
+  var number: u32 = 10
+  for elsewhere in Doing.all {
+    for is_heard in [true, false] {
+      number += 2
+      start = Diary { number, seasons: [Habits {}] }
+      tab.store(:local, "garden", json.encode(start))
+
+      // This tab does something that can't be saved.
+      tab.set_storage_full(true)
+      var mine = if refused == :nothing { copy start } else { do_here(tab, refused, start) }
+      tab.set_storage_full(false)
+
+      // Then another tab saves.
+      theirs = match elsewhere {
+        :nothing => copy start
+        :season => Diary { ..start, seasons: [Habits {}, Habits { tool: :beat }, Habits {}] }
+        :plan => Diary { ..start, other: Plan { parting: 0, habits: Habits { day: 9 } } }
+        :new_patch => Diary { number: number + 1 }
+      }
+
+      if elsewhere != :nothing { tab.store(:local, "garden", json.encode(theirs), is_heard) }
+      has_lost = elsewhere is :season | :new_patch
+      if has_lost { mine.seasons = theirs.seasons }
+      if refused != :plan or elsewhere == :new_patch { mine.other = theirs.other }
+      mine.number = theirs.number
+
+      // And this tab does something that can. A season is in vain if it follows one that has lost.
+      var expected = do_here(tab, last, mine)
+      if has_lost and not is_heard { expected.seasons = theirs.seasons }
+      expect (elsewhere, is_heard, saved_diary(tab)) == (elsewhere, is_heard, expected)
+      expect heading(tab) == "Season {expected.seasons.size + 1} of 100"
+      expect tab.is_visible("Remove it") == (expected.other is not none)
+    }
   }
 }
