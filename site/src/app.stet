@@ -7,6 +7,7 @@ import ./panel { Panel }
 import ./play
 import ./rules/diary { Diary }
 import ./rules/game
+import ./saving
 import ./setup { OtherSetup }
 import ./stage
 
@@ -20,7 +21,7 @@ claim before play.start_over(given_up) {
 }
 
 // The save is written in one place.
-claim never uses Storage.set except [play.save]
+claim never uses Storage.set except [saving.write]
 
 fn agrees_to_lose(patch: Diary) -> Bool {
   seasons = patch.seasons.size.with_noun("season", "seasons")

@@ -1,5 +1,4 @@
 // The game's state, and everything that changes it.
-import json
 import storage
 import ./hand
 import ./rules/diary { Diary }
@@ -8,12 +7,14 @@ import ./rules/garden { Garden }
 import ./rules/habits { Habits }
 import ./rules/harvest
 import ./rules/other { Plan }
+import ./saving
 
-const save_key = "garden"
+live other_tabs = storage.watch(saving.key, on.outside_change: follow_save())
 
-live saved = storage.slot<Diary?>(save_key, none, on.outside_change: follow_save())
+// The save as this tab last read it or managed to write it.
+var known = saving.newest()
 
-var game = saved_game()
+var game = saved_game(@known)
 
 // How much of the scene's step has played out, from 0 to 1.
 pub var progress = 0.0
@@ -33,13 +34,13 @@ pub live season = @garden.records.size + 1
 pub live is_bare = @scene == :spring and harvest.count_of(@outcomes, :sprouted) == 0
 
 // Each season that's recorded has been saved, unless the browser refused.
-tested claim if not @garden.records.is_empty() and not @saved.has_failed {
-  @saved.value is some(diary) and diary.begins_with(Diary.of(@garden))
+tested claim if not @garden.records.is_empty() and not saving.has_failed {
+  @known is some(diary) and diary.begins_with(Diary.of(@garden))
 }
 
 // So has the plan for any other patch.
-tested claim if @other_patch is some(patch) and not @saved.has_failed {
-  @saved.value?.other == patch.plan
+tested claim if @other_patch is some(patch) and not saving.has_failed {
+  @known?.other == patch.plan
 }
 
 pub fn current_diary() -> Diary { Diary.of(@game.garden) }
@@ -63,22 +64,43 @@ fn next_scene() {
   @progress = 0.0
 }
 
-fn save() { @saved.set(Diary.of(@garden, other: @other_patch?.plan)) }
+fn diary_to_save() -> Diary { Diary.of(@garden, other: @other_patch?.plan) }
+
+fn save() {
+  catch_up()
+  diary = diary_to_save()
+  if saving.write(diary) { @known = diary }
+}
 
 fn wild_garden() -> Garden { Garden(u32(Random.below(1_000_000_000))) }
 
-fn saved_game() -> Game {
-  var loaded = Game(@saved.value?.replay() else wild_garden())
-  loaded.plan_other(@saved.value?.other)
+fn saved_game(diary: Diary?) -> Game {
+  var loaded = Game(diary?.replay() else wild_garden())
+  loaded.plan_other(diary?.other)
   loaded
 }
 
-// If another tab has changed only the other patch, the season that's under way here goes on.
-fn follow_save() {
-  if @saved.value is some(diary) and Diary.of(@garden, other: diary.other) == diary {
-    @game.plan_other(diary.other)
+// Takes up what other tabs have saved. If they have changed only the other patch, the season that's
+// under way here goes on.
+fn catch_up() {
+  found = saving.newest() else return
+  mine = diary_to_save()
+  merged = mine.merged(@known, found)
+  @known = found
+  if merged.has_seasons_of(mine) {
+    @game.plan_other(merged.other)
   } else {
-    take_up(saved_game())
+    take_up(saved_game(merged))
+  }
+}
+
+fn follow_save() {
+  catch_up()
+
+  // The save has been cleared or spoiled.
+  if @known is not none and saving.newest() is none and not saving.has_failed {
+    @known = none
+    take_up(saved_game(none))
   }
 }
 
@@ -140,12 +162,7 @@ task repeat_seasons {
 
 // Sets up, changes or removes the other patch.
 pub fn plan_other(wanted: Plan?) {
-  // The garden is saved with the plan, and mustn't undo a season that another tab has just saved.
-  // But a save that has been cleared or spoiled is no reason to give up the garden that's here.
-  if Storage.get(:local, save_key) is some(text) and json.try_decode<Diary>(text) is not none {
-    @saved.read_again()
-  }
-
+  catch_up()
   @game.plan_other(wanted)
   save()
 }

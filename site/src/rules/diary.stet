@@ -23,6 +23,42 @@ pub fn Diary.begins_with(self, other: Diary) -> Bool {
     and @seasons[..other.seasons.size] == other.seasons
 }
 
+pub fn Diary.has_seasons_of(self, other: Diary) -> Bool {
+  @number == other.number and @seasons == other.seasons
+}
+
+// A plan whose parting hasn't been reached gives no other patch.
+fn Diary.plan(self) -> Plan? {
+  if @other is some(plan) and plan.parting <= @seasons.size { plan } else { none }
+}
+
+// What a tab should have, now that the save is `found`. It was `known` when the tab last read it or
+// managed to write it, so whatever else the tab has is unsaved.
+pub fn Diary.merged(self, known: Diary?, found: Diary) -> Diary {
+  // No saved season is lost, unless this tab had those very seasons and gave them up.
+  claim result.begins_with(found)
+    or (known is some(was) and was.has_seasons_of(found) and not @begins_with(was))
+
+  // Unsaved seasons go just when another tab has saved seasons or a new patch.
+  claim if known is some(was) and was.has_seasons_of(found) {
+    result.has_seasons_of(self)
+  } else {
+    result.has_seasons_of(found)
+  }
+
+  // In the same garden, a plan that was changed here is kept, and otherwise the save's is.
+  claim if known is some(was) and @number == was.number == found.number {
+    result.other == if @other == was.plan() { found.plan() } else { @other }
+  } else {
+    result == self or result == found
+  }
+
+  was = known else return found
+  winner = if was.has_seasons_of(found) { self } else { found }
+  if was.number != found.number or @number != found.number { return winner }
+  Diary { ..winner, other: if @other == was.plan() { found.plan() } else { @other } }
+}
+
 // This stops at any season that can't be played.
 pub fn Diary.replay(self) -> Garden {
   // No season is skipped, repeated or played with other habits.

@@ -65,3 +65,28 @@ test "a saved century grows the garden that it did in the first version" {
   garden = Diary { number: u32(number), seasons: List.filled_by(100, wandering) }.replay()
   expect garden.records.size == 100 and fingerprint(garden) == print
 }
+
+test "a tab keeps what it hasn't saved, until another tab saves seasons or a new patch" {
+  (cut, beat) = (Habits {}, Habits { tool: :beat })
+  known = Diary { number: 7, seasons: [cut] }
+  mine = Diary { number: 7, seasons: [cut, beat, beat], other: Plan { parting: 0, habits: beat } }
+  expect mine.merged(known, Diary { ..known, other: Plan { parting: 0, habits: cut } }) == mine
+  expect mine.merged(known, Diary { number: 7, seasons: [cut, cut] })
+    == Diary { ..mine, seasons: [cut, cut] }
+  expect mine.merged(known, Diary { number: 8 }) == Diary { number: 8 }
+  expect mine.merged(none, known) == known
+}
+
+test "a new patch replaces just the seasons that were given up" {
+  (known, mine) = (Diary { number: 7, seasons: [Habits {}] }, Diary { number: 8 })
+  expect mine.merged(known, Diary { ..known, other: Plan { parting: 0, habits: Habits {} } })
+    == mine
+  later = Diary { number: 7, seasons: [Habits {}, Habits {}] }
+  expect mine.merged(known, later) == later
+}
+
+test "a saved plan that gave no other patch isn't taken for one that this tab removed" {
+  known = Diary { number: 7, other: Plan { parting: 10, habits: Habits {} } }
+  found = Diary { number: 7, other: Plan { parting: 0, habits: Habits {} } }
+  expect Diary { number: 7 }.merged(known, found) == found
+}
