@@ -20,8 +20,9 @@ claim before play.start_over(given_up) {
     or (agrees_to_lose(given_up) returned true and dialog.confirm returned true)
 }
 
-// The save is written in one place.
-claim never uses Storage.set except [saving.write]
+// The save is written in one place, in this tab's turn, once it has taken up other tabs' saves.
+claim never uses Storage.set except [play.save]
+claim before saving.write(_) inside saving.in_turn { play.look_for_saves returned _ }
 
 fn agrees_to_lose(patch: Diary) -> Bool {
   seasons = patch.seasons.size.with_noun("season", "seasons")
@@ -42,6 +43,7 @@ action offer_new_patch() {
     play.stop_repeating()
     patch = play.current_diary()
     if not patch.seasons.is_empty() and not await agrees_to_lose(patch) { return }
+    await play.look_for_saves()
     if patch == play.current_diary() { return play.start_over(patch) }
   }
 }

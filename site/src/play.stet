@@ -12,7 +12,7 @@ import ./saving
 live other_tabs = storage.watch(saving.key, on.outside_change: follow_save())
 
 // The save as this tab last read it or managed to write it.
-var known = saving.newest()
+var known = saving.local()
 
 var game = saved_game(@known)
 
@@ -33,15 +33,15 @@ pub live outcomes = @game.outcomes()
 pub live season = @garden.records.size + 1
 pub live is_bare = @scene == :spring and harvest.count_of(@outcomes, :sprouted) == 0
 
-// Each season that's recorded has been saved, unless the browser refused.
-tested claim if not @garden.records.is_empty() and not saving.has_failed {
+live may_be_unsaved = save.running or saving.has_failed
+
+// Each season that's recorded has been saved, or is being, unless the browser refused.
+tested claim if not @garden.records.is_empty() and not @may_be_unsaved {
   @known is some(diary) and diary.begins_with(Diary.of(@garden))
 }
 
 // So has the plan for any other patch.
-tested claim if @other_patch is some(patch) and not saving.has_failed {
-  @known?.other == patch.plan
-}
+tested claim if @other_patch is some(patch) and not @may_be_unsaved { @known?.other == patch.plan }
 
 pub fn current_diary() -> Diary { Diary.of(@game.garden) }
 
@@ -66,10 +66,20 @@ fn next_scene() {
 
 fn diary_to_save() -> Diary { Diary.of(@garden, other: @other_patch?.plan) }
 
-fn save() {
-  catch_up()
+action save() {
+  queue if running
+
+  // An earlier call may have saved this change along with its own.
+  if diary_to_save() == @known and not saving.has_failed { return }
+  await saving.in_turn(() => await save_in_turn())
+}
+
+fn save_in_turn() {
+  await look_for_saves()
   diary = diary_to_save()
-  if saving.write(diary) { @known = diary }
+  if not saving.write(diary) { return }
+  @known = diary
+  await saving.write_copy(diary)
 }
 
 fn wild_garden() -> Garden { Garden(u32(Random.below(1_000_000_000))) }
@@ -94,11 +104,17 @@ fn catch_up() {
   }
 }
 
+// This also finds the saves that this tab has been too busy to hear of.
+pub fn look_for_saves() {
+  await saving.look()
+  catch_up()
+}
+
 fn follow_save() {
   catch_up()
 
   // The save has been cleared or spoiled.
-  if @known is not none and saving.newest() is none and not saving.has_failed {
+  if @known is not none and saving.newest() is none and not @may_be_unsaved {
     @known = none
     take_up(saved_game(none))
   }

@@ -67,7 +67,7 @@ test "agreeing to lose one patch doesn't erase another that was grown meanwhile"
   tab = open_game(seasons: [Habits {}])
   tab.click("New patch")
   other = json.encode(Diary { number: 9, seasons: List.filled(30, Habits {}) })
-  tab.store(:local, "garden", other)
+  tab.store(:local, "garden", other, is_heard: each(true, false))
   tab.click("Start again")
   expect tab.stored(:local, "garden") == other
   expect tab.has_text(css("dialog"), "its 30 seasons")

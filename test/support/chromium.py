@@ -1,6 +1,9 @@
 """Serves the built site on the loopback address, and opens it in Chromium's own windows."""
 import functools, http.server, json, os, shutil, subprocess, tempfile, threading, time
 
+# This keeps a page busy, and deaf to other windows, until `release`.
+HOLD = "{ const hold = new XMLHttpRequest(); hold.open('GET', '/hold', false); hold.send() }"
+
 
 def wait_until(condition, what, seconds=90):
     deadline = time.monotonic() + seconds
@@ -84,16 +87,15 @@ class Window:
         return self.chromium.call(method, self.session, **params)
 
     def run(self, script):
-        reply = self.call("Runtime.evaluate", expression=script, returnByValue=True)
+        reply = self.call("Runtime.evaluate", expression=script, returnByValue=True, awaitPromise=True)
         assert "exceptionDetails" not in reply, reply
         return reply["result"].get("value")
 
-    def hold_up(self, then):
-        """Keeps the page busy until `release`, and then runs a script before it hears anything."""
+    def hold_up(self, script):
+        """Starts a script, and returns once the page has come to a HOLD."""
         Site.held.clear()
         Site.released.clear()
-        hold = "{ const r = new XMLHttpRequest(); r.open('GET', '/hold', false); r.send() }"
-        self.chromium.send("Runtime.evaluate", self.session, expression=hold + then)
+        self.chromium.send("Runtime.evaluate", self.session, expression=script)
         assert Site.held.wait(90)
 
     def release(self):
