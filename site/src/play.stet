@@ -84,8 +84,8 @@ fn save_in_turn() {
 
 fn wild_garden() -> Garden { Garden(u32(Random.below(1_000_000_000))) }
 
-fn saved_game(diary: Diary?) -> Game {
-  var loaded = Game(diary?.replay() else wild_garden())
+fn saved_game(diary: Diary?, grown: Garden? = none) -> Game {
+  var loaded = Game(diary?.replay(grown) else wild_garden())
   loaded.plan_other(diary?.other)
   loaded
 }
@@ -100,7 +100,7 @@ fn catch_up() {
   if merged.has_seasons_of(mine) {
     @game.plan_other(merged.other)
   } else {
-    take_up(saved_game(merged))
+    take_up(saved_game(merged, grown: @garden))
   }
 }
 

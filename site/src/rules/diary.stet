@@ -59,8 +59,9 @@ pub fn Diary.merged(self, known: Diary?, found: Diary) -> Diary {
   Diary { ..winner, other: if @other == was.plan() { found.plan() } else { @other } }
 }
 
-// This stops at any season that can't be played.
-pub fn Diary.replay(self) -> Garden {
+// This stops at any season that can't be played. If the diary begins with the garden that's `grown`
+// already, it goes on from there.
+pub fn Diary.replay(self, grown: Garden? = none) -> Garden {
   // No season is skipped, repeated or played with other habits.
   claim result.number == @number and result.records.size <= @seasons.size
   claim every i, record in result.records { record.habits == @seasons[i] }
@@ -71,12 +72,17 @@ pub fn Diary.replay(self) -> Garden {
       .any(each => each.end == :sprouted)
   }
 
-  var garden = Garden(@number)
-  for at, season in @seasons {
+  var garden = if grown is some(start) and @begins_with(Diary.of(start)) {
+    copy start
+  } else {
+    Garden(@number)
+  }
+
+  for at in garden.records.size..@seasons.size {
     invariant garden.number == @number and garden.records.size == at
     invariant every i, record in garden.records { record.habits == @seasons[i] }
 
-    if not garden.play(season) { break }
+    if not garden.play(@seasons[at]) { break }
   }
 
   garden

@@ -7,6 +7,14 @@ test "a diary grows the same garden again" (number: u32, seasons: [Habits; 4]) {
   expect json.decode<Diary>(json.encode(Diary.of(garden))).replay() == garden
 }
 
+test "a diary grows the same garden, whichever one it's given to go on from" {
+  (cut, beat) = (Habits {}, Habits { tool: :beat })
+  diary = Diary { number: 7, seasons: [cut, beat, cut] }
+  (number, first) = (each(7, 8), each(cut, beat))
+  grown = Diary { number: u32(number), seasons: [first, beat, cut, cut][..each(0..=4)] }.replay()
+  expect diary.replay(grown) == diary.replay()
+}
+
 test "a diary that runs on too long stops at the hundredth season" {
   expect Diary { number: 1, seasons: List.filled(103, Habits {}) }.replay().records.size == 100
 }
