@@ -20,9 +20,9 @@ claim before play.start_over(given_up) {
     or (agrees_to_lose(given_up) returned true and dialog.confirm returned true)
 }
 
-// The save is written in one place, in this tab's turn, once it has taken up other tabs' saves.
+// The save is written in one place, and only once other tabs' saves have been taken up.
 claim never uses Storage.set except [play.save]
-claim before saving.write(_) inside saving.in_turn { play.look_for_saves returned _ }
+claim before saving.write(_) { play.look_for_saves returned _ }
 
 fn agrees_to_lose(patch: Diary) -> Bool {
   seasons = patch.seasons.size.with_noun("season", "seasons")
