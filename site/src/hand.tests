@@ -1,5 +1,5 @@
 import math { tau }
-import test_tabs { BrowserTab, css, wait }
+import test_tabs { BoundingBox, BrowserTab, css, wait }
 import ./helpers { open_game, saved_seasons, take_step }
 
 with test_tabs
@@ -155,4 +155,49 @@ test "a touch that's interrupted leaves the game as if it had never happened" {
     (2, Meanwhile.nothing),
   )
   expect after_a_while(steps, meanwhile, true) == after_a_while(steps, meanwhile, false)
+}
+
+// Opens a phone's screen at a step of the first season, with the picture in the middle of it.
+fn open_phone(width: Int, height: Int, steps: Int) -> BrowserTab {
+  tab = open_game(has_touch: true)
+  tab.resize(width, height)
+  for _ in 0..steps { take_step(tab) }
+  picture = tab.bounding_box(css("#stage"))
+  tab.scroll_by(css("html"), 0.0, picture.y + (picture.height - F64(height)) / 2.0)
+  tab
+}
+
+// Circles as go_round does, with a finger.
+fn finger_round(tab: BrowserTab, sides: Int, time_a_side: Duration) {
+  scale = tab.bounding_box(css("#stage")).width / 960.0
+  tab.finger_down(css("#stage"), 610.0 * scale, 238.0 * scale)
+  for corner in 1..=sides {
+    wait(time_a_side)
+    angle = F64(corner) * tau / 6.0
+    (x, y) = (490.0 + 120.0 * angle.cos(), 238.0 + 120.0 * angle.sin())
+    tab.finger_move(css("#stage"), x * scale, y * scale)
+  }
+}
+
+fn is_on_screen(box: BoundingBox, height: Int) -> Bool {
+  box.y >= 0.0 and box.y + box.height <= F64(height)
+}
+
+test "on a phone held sideways, the button to sow is in sight once the tray has been circled" {
+  set_time_limit(120s)
+  (width, height) = each((844, 390), (915, 330), (667, 320))
+  tab = open_phone(width, height, 1)
+  finger_round(tab, 8, 100ms)
+  tab.finger_up()
+  wait(5s)
+  expect is_on_screen(tab.bounding_box("Sow the scoop"), height)
+  expect tab.value("How deep to sow") == "3"
+
+  scale = tab.bounding_box(css("#stage")).width / 960.0
+  tab.finger_down(css("#stage"), 112.0 * scale, 299.0 * scale)
+  tab.finger_move(css("#stage"), 112.0 * scale, 385.0 * scale)
+  tab.finger_up()
+  expect tab.value("How deep to sow") == "6"
+  tab.tap("Sow the scoop")
+  expect tab.is_visible("Skip ahead")
 }
