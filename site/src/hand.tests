@@ -157,14 +157,11 @@ test "a touch that's interrupted leaves the game as if it had never happened" {
   expect after_a_while(steps, meanwhile, true) == after_a_while(steps, meanwhile, false)
 }
 
-// Opens a phone's screen at a step of the first season, with the picture in the middle of it.
-fn open_phone(width: Int, height: Int, steps: Int) -> BrowserTab {
-  tab = open_game(has_touch: true)
+// Gives the screen this size, with the picture in the middle of it or as near as it goes.
+fn center_picture(tab: BrowserTab, width: Int, height: Int) {
   tab.resize(width, height)
-  for _ in 0..steps { take_step(tab) }
   picture = tab.bounding_box(css("#stage"))
   tab.scroll_by(css("html"), 0.0, picture.y + (picture.height - F64(height)) / 2.0)
-  tab
 }
 
 // Circles as go_round does, with a finger.
@@ -186,7 +183,9 @@ fn is_on_screen(box: BoundingBox, height: Int) -> Bool {
 test "on a phone held sideways, the button to sow is in sight once the tray has been circled" {
   set_time_limit(120s)
   (width, height) = each((844, 390), (915, 330), (667, 320))
-  tab = open_phone(width, height, 1)
+  tab = open_game(has_touch: true)
+  take_step(tab)
+  center_picture(tab, width, height)
   finger_round(tab, 8, 100ms)
   tab.finger_up()
   wait(5s)
@@ -200,4 +199,28 @@ test "on a phone held sideways, the button to sow is in sight once the tray has 
   expect tab.value("How deep to sow") == "6"
   tab.tap("Sow the scoop")
   expect tab.is_visible("Skip ahead")
+}
+
+// From square to very wide, on each side of the width at which the panel goes under the picture.
+const screens = [
+  (390, 390), (568, 280), (667, 390), (667, 480), (844, 390), (960, 600), (960, 700), (961, 330),
+  (1280, 390), (1400, 640),
+]
+
+test "on any screen, each step has its button in sight, or a quarter of the height to swipe in" {
+  set_time_limit(240s)
+  tab = open_game(has_touch: true)
+  for _ in 0..each(0..4) { take_step(tab) }
+  var stuck = List<(Int, Int)>()
+  for (width, height) in screens {
+    center_picture(tab, width, height)
+    has_room = tab.bounding_box(css("#stage")).height <= 0.75 * F64(height)
+    if not has_room and not is_on_screen(tab.bounding_box(css("#proceed")), height) {
+      stuck.push((width, height))
+    }
+
+    expect not tab.overflows_horizontally(css("html"))
+  }
+
+  expect stuck == []
 }
