@@ -39,7 +39,7 @@ main { max-width: 1320px; margin: 0 auto; padding: 12px 24px 48px }
 .garden {
   display: grid;
   grid-template-columns: minmax(0, 1fr) 340px;
-  overflow: hidden;
+  overflow: clip;
   border: 1px solid var(--rule);
   border-radius: 10px;
   background: var(--sheet);
@@ -48,9 +48,14 @@ main { max-width: 1320px; margin: 0 auto; padding: 12px 24px 48px }
 
 .view { display: flex; flex-direction: column; border-right: 1px solid var(--rule) }
 
-/* On a narrow screen the controls come straight after the picture, so both can be seen at once. */
 @media (max-width: 960px) {
   main { padding: 8px 10px 32px }
+  .garden { grid-template-columns: minmax(0, 1fr) 310px }
+}
+
+/* On a narrow screen the controls come straight after the picture, so both can be seen at once.
+   But not if it's held sideways, or the picture would fill it and take every swipe. */
+@media (max-width: 960px) and (max-aspect-ratio: 7 / 5) {
   .garden { grid-template-columns: minmax(0, 1fr) }
   .view { display: contents }
   .view > :last-child { order: 1; border-top: 1px solid var(--rule) }

@@ -14,10 +14,19 @@ dt { color: var(--faint-ink); font-size: 0.95rem; font-weight: 400; white-space:
 dd { min-width: 2.4em; margin: 0; font-weight: 700; font-variant-numeric: tabular-nums }
 dl div[class] dt::before { content: ""; display: inline-block; width: 9px; height: 9px; margin-right: 6px; border-radius: 50%; background: var(--swatch, var(--ink)) }
 
+/* Beside a panel that's taller than the screen, it keeps close to the picture. */
+@media (max-width: 960px) {
+  .count { margin-top: 0 }
+}
+
 @media (max-width: 1150px) {
   dl div { flex-direction: column; gap: 0 }
 }
 
-@media (max-width: 600px), (960px < width <= 1100px) {
+@media (max-width: 600px), (960px < width <= 1100px), (max-width: 960px) and (aspect-ratio > 7 / 5) {
   dl { grid-template-columns: repeat(3, 1fr) }
+}
+
+@media (max-width: 620px) and (aspect-ratio > 7 / 5) {
+  dl { grid-template-columns: repeat(2, 1fr) }
 }
