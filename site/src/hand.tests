@@ -1,6 +1,6 @@
 import math { tau }
 import test_tabs { BoundingBox, BrowserTab, css, wait }
-import ./helpers { open_game, saved_seasons, take_step }
+import ./helpers { counts, open_game, saved_seasons, take_step }
 
 with test_tabs
 
@@ -223,4 +223,20 @@ test "on any screen, each step has its button in sight, or a quarter of the heig
   }
 
   expect stuck == []
+}
+
+test "a straight swipe leaves the seed in the tray, and the swirl as it was" {
+  set_time_limit(120s)
+  tab = open_game(has_touch: true)
+  tab.resize(390, 800)
+  take_step(tab)
+
+  // The picture is 368 by 191. These go up from its foot, down from its top, and right across.
+  (x, y, across, down) =
+    each((184.0, 185.0, 0.0, -250.0), (184.0, 5.0, 0.0, 280.0), (3.0, 95.0, 362.0, 0.0))
+  tab.finger_down(css("#stage"), x, y)
+  tab.finger_move(css("#stage"), x + across, y + down)
+  tab.finger_up()
+  expect tab.is_visible("Swirl the tray") and tab.value("How hard to swirl") == "5"
+  expect counts(tab)[2] == 0
 }
