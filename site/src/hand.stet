@@ -70,9 +70,9 @@ pub fn move(event: PointerEvent) {
 }
 
 fn circle(edit held: Drag, point: Point, time: F64) {
-  distance = (point.x - held.last.x).hypot(point.y - held.last.y)
-  held.circling.move(distance, (time - held.last_time) / 1000.0)
-  @tray_spin += distance / 260.0
+  moved = point - held.last
+  held.circling.move(moved.x, moved.y, (time - held.last_time) / 1000.0)
+  @tray_spin += moved.x.hypot(moved.y) / 260.0
   if held.circling.strength() is some(swirl) { play.choose(Habits { ..play.habits, swirl }) }
 }
 

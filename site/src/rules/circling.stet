@@ -12,7 +12,8 @@ pub type Circling { distance: F64 = 0.0, recent_distance: F64 = 0.0, recent_seco
 
 pub fn Circling.new() -> Circling { Circling {} }
 
-pub fn Circling.move(edit self, distance: F64, seconds: F64) {
+pub fn Circling.move(edit self, across: F64, down: F64, seconds: F64) {
+  distance = across.hypot(down)
   kept = (-seconds / memory_seconds).exp()
   @distance += distance
   @recent_distance = @recent_distance * kept + distance

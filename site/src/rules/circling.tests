@@ -1,25 +1,139 @@
-fn Circling.go(edit self, speed: F64, seconds: Int, moves_a_second: Int = 60) {
-  for _ in 0..seconds * moves_a_second {
-    @move(speed / F64(moves_a_second), 1.0 / F64(moves_a_second))
+import math { pi, tau }
+import random
+
+// A pointer that's reported in whole pixels. `pixel` is how many of the stage's units one is.
+type Hand {
+  pixel: F64 = 0.01,
+  moves_a_second: Int = 60,
+  heading: F64 = 0.0,
+  x: F64 = 0.0,
+  y: F64 = 0.0,
+  circling: Circling = Circling(),
+}
+
+fn Hand.move(edit self, across: F64, down: F64, seconds: F64) {
+  (x, y) = ((@x / @pixel).round(), (@y / @pixel).round())
+  @x += across
+  @y += down
+  @circling.move(
+    ((@x / @pixel).round() - x) * @pixel,
+    ((@y / @pixel).round() - y) * @pixel,
+    seconds,
+  )
+}
+
+// Goes round a circle, which is the other way if its radius is negative.
+fn Hand.go(edit self, speed: F64, seconds: F64, radius: F64 = 120.0) {
+  rate = F64(@moves_a_second)
+  for _ in 0..(seconds * rate).ceil().to_int_clamped(0, 1_000_000) {
+    @heading += speed / rate / radius
+    @move(speed / rate * @heading.cos(), speed / rate * @heading.sin(), 1.0 / rate)
   }
 }
 
+fn Hand.go_straight(edit self, speed: F64, length: F64) {
+  @go(speed, length / speed, radius: F64.infinity())
+}
+
+fn Hand.strength(self) -> Swirl? { @circling.strength() }
+
 test "a nudge isn't a swirl" {
-  var circling = Circling()
-  circling.go(500.0, 1)
-  expect circling.strength() is none
+  var hand = Hand {}
+  hand.go(500.0, 1.0)
+  expect hand.strength() is none
 }
 
 test "the strength goes by speed, however often the pointer reports" {
-  var circling = Circling()
-  circling.go(680.0, 2, moves_a_second: each(10, 60, 1000))
-  expect circling.strength() == 4
+  var hand = Hand { moves_a_second: each(10, 60, 1000) }
+  hand.go(680.0, 2.0)
+  expect hand.strength() == 4
 }
 
 test "the strength follows the hand, and stays from 1 to 10" {
-  var circling = Circling()
-  circling.go(9000.0, 1)
-  expect circling.strength() == 10
-  circling.go(20.0, 6)
-  expect circling.strength() == 1
+  var hand = Hand {}
+  hand.go(9000.0, 1.0)
+  expect hand.strength() == 10
+  hand.go(20.0, 6.0)
+  expect hand.strength() == 1
+}
+
+type Strength = Int where 1 <= it <= 10
+type Degrees = Int where 0 <= it < 360
+type Length = Int where 1 <= it <= 5000
+type Radius = Int where 60 <= it <= 240
+type Rate = Int where 20 <= it <= 240
+
+// A pointer on a desktop's picture, or on the narrowest phone's.
+data Pointer { is_phone: Bool, moves_a_second: Rate, heading: Degrees }
+
+fn Pointer.hand(self) -> Hand {
+  Hand {
+    pixel: if @is_phone { 3.2 } else { 1.0 },
+    moves_a_second: @moves_a_second,
+    heading: F64(@heading).to_radians(),
+  }
+}
+
+data Circle { strength: Strength, radius: Radius, is_clockwise: Bool }
+
+fn Hand.circle(edit self, circle: Circle, turns: F64) {
+  (speed, radius) = (170.0 * F64(circle.strength), F64(circle.radius))
+  @go(speed, turns * tau * radius / speed, if circle.is_clockwise { radius } else { -radius })
+}
+
+test "circles of any size swirl, either way round, as hard as the hand is fast" (
+  pointer: Pointer,
+  circle: Circle,
+) {
+  var hand = pointer.hand()
+  hand.circle(circle, 2.0)
+  expect hand.strength() == circle.strength
+}
+
+test "straight swipes never swirl, however long or fast, nor does rubbing to and fro" (
+  pointer: Pointer,
+  swipes: [(Length, Strength); 6],
+) {
+  var hand = pointer.hand()
+  for (length, speed) in swipes {
+    hand.go_straight(500.0 * F64(speed), F64(length))
+    expect hand.strength() is none
+    hand.heading += pi
+  }
+}
+
+test "nor does a swipe that a thumb bends, as far as half a turn" (
+  pointer: Pointer,
+  length: Length,
+  bend: Degrees,
+) {
+  var hand = pointer.hand()
+  hand.go(1000.0, F64(length) / 1000.0, radius: F64(length) / (F64(bend) / 2.0).to_radians())
+  expect hand.strength() is none
+}
+
+test "nor does a shaky one" (pointer: Pointer, length: Length, seed: u32) {
+  var hand = pointer.hand(), rng = random.new(seed)
+  for _ in 0..length / 10 {
+    hand.move(10.0 * hand.heading.cos(), 10.0 * hand.heading.sin(), 0.01)
+    (across, down) =
+      (hand.pixel * (4.0 * rng.float() - 2.0), hand.pixel * (4.0 * rng.float() - 2.0))
+    hand.move(across, down, 0.01)
+    hand.move(-across, -down, 0.01)
+  }
+
+  expect hand.strength() is none
+}
+
+test "a swipe before the circling or after it has no part in the strength" (
+  pointer: Pointer,
+  circle: Circle,
+  length: Length,
+  speed: Strength,
+) {
+  var hand = pointer.hand()
+  hand.go_straight(500.0 * F64(speed), F64(length))
+  hand.circle(circle, 2.0)
+  hand.go_straight(500.0 * F64(speed), F64(length))
+  expect hand.strength() == circle.strength
 }
