@@ -73,7 +73,7 @@ fn circle(edit held: Drag, point: Point, time: F64) {
   moved = point - held.last
   held.circling.move(moved.x, moved.y, (time - held.last_time) / 1000.0)
   @tray_spin += moved.x.hypot(moved.y) / 260.0
-  if held.circling.strength() is some(swirl) { play.choose(Habits { ..play.habits, swirl }) }
+  if held.circling.strength is some(swirl) { play.choose(Habits { ..play.habits, swirl }) }
 }
 
 // Letting go of a tray that has been circled finishes the swirl.
@@ -81,7 +81,7 @@ pub fn release(event: PointerEvent) {
   held = @drag else return
   if held.pointer != event.id { return }
   @drag = none
-  if held.circling.strength() is not none { play.proceed() }
+  if held.circling.strength is not none { play.proceed() }
 }
 
 // The browser has taken the pointer, perhaps to scroll, so the drag wasn't meant.

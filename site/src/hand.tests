@@ -165,12 +165,12 @@ fn center_picture(tab: BrowserTab, width: Int, height: Int) {
 }
 
 // Circles as go_round does, with a finger.
-fn finger_round(tab: BrowserTab, sides: Int, time_a_side: Duration) {
+fn finger_round(tab: BrowserTab, sides: Int, time_a_side: Duration, way: F64 = 1.0) {
   scale = tab.bounding_box(css("#stage")).width / 960.0
   tab.finger_down(css("#stage"), 610.0 * scale, 238.0 * scale)
   for corner in 1..=sides {
     wait(time_a_side)
-    angle = F64(corner) * tau / 6.0
+    angle = way * F64(corner) * tau / 6.0
     (x, y) = (490.0 + 120.0 * angle.cos(), 238.0 + 120.0 * angle.sin())
     tab.finger_move(css("#stage"), x * scale, y * scale)
   }
@@ -239,4 +239,15 @@ test "a straight swipe leaves the seed in the tray, and the swirl as it was" {
   tab.finger_up()
   expect tab.is_visible("Swirl the tray") and tab.value("How hard to swirl") == "5"
   expect counts(tab)[2] == 0
+}
+
+test "a finger that circles either way round swirls the tray" {
+  set_time_limit(120s)
+  tab = open_game(has_touch: true)
+  tab.resize(390, 800)
+  take_step(tab)
+  finger_round(tab, 8, 100ms, way: each(1.0, -1.0))
+  tab.finger_up()
+  tab.click("Skip ahead")
+  expect tab.value("How hard to swirl") == "7" and counts(tab)[2] == 244
 }

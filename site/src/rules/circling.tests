@@ -35,7 +35,7 @@ fn Hand.go_straight(edit self, speed: F64, length: F64) {
   @go(speed, length / speed, radius: F64.infinity())
 }
 
-fn Hand.strength(self) -> Swirl? { @circling.strength() }
+fn Hand.strength(self) -> Swirl? { @circling.strength }
 
 test "a nudge isn't a swirl" {
   var hand = Hand {}
@@ -53,7 +53,7 @@ test "the strength follows the hand, and stays from 1 to 10" {
   var hand = Hand {}
   hand.go(9000.0, 1.0)
   expect hand.strength() == 10
-  hand.go(20.0, 6.0)
+  hand.go(20.0, 19.0)  // That is half a turn.
   expect hand.strength() == 1
 }
 
@@ -136,4 +136,38 @@ test "a swipe before the circling or after it has no part in the strength" (
   hand.circle(circle, 2.0)
   hand.go_straight(500.0 * F64(speed), F64(length))
   expect hand.strength() == circle.strength
+}
+
+test "nor does one that a pixel tips into a bend, or that shares a stride with the circle" {
+  (pointer, circle, speed, length) = each(
+    (
+      Pointer { is_phone: false, moves_a_second: 64, heading: 120 },
+      Circle { strength: 5, radius: 60, is_clockwise: false },
+      2500.0,
+      1524.0,
+    ),
+    (
+      Pointer { is_phone: false, moves_a_second: 21, heading: 0 },
+      Circle { strength: 9, radius: 60, is_clockwise: false },
+      500.0,
+      1310.0,
+    ),
+  )
+  var hand = pointer.hand()
+  hand.go_straight(speed, length)
+  hand.circle(circle, 2.0)
+  hand.go_straight(speed, length)
+  expect hand.strength() == circle.strength
+}
+
+test "a shaky hand's lopsided circles still swirl" (is_phone: Bool, seed: u32) {
+  var hand = Pointer { is_phone, moves_a_second: 60, heading: 0 }.hand(), rng = random.new(seed)
+  for _ in 0..90 {
+    hand.go(850.0, 0.01, radius: 120.0 + 60.0 * (2.0 * hand.heading).sin())
+    (across, down) =
+      (hand.pixel * (2.0 * rng.float() - 1.0), hand.pixel * (2.0 * rng.float() - 1.0))
+    hand.move(across, down, 0.0)
+  }
+
+  expect hand.strength() == 5
 }
