@@ -251,3 +251,45 @@ test "a finger that circles either way round swirls the tray" {
   tab.click("Skip ahead")
   expect tab.value("How hard to swirl") == "7" and counts(tab)[2] == 244
 }
+
+test "a pause, and a slip while letting go, leave the strength as it was shown" {
+  set_time_limit(120s)
+  (is_finger, pause, slip) =
+    each((false, 300ms, 3.0), (false, 1s, 1.0), (true, 1s, 3.0), (true, 5s, 1.0))
+  tab = open_game(has_touch: is_finger)
+  take_step(tab)
+  if is_finger { finger_round(tab, 12, 100ms) } else { go_round(tab, 12, 100ms) }
+  expect tab.is_visible("7 of 10")
+  wait(pause)
+  scale = tab.bounding_box(css("#stage")).width / 960.0
+  (x, y) = (610.0 * scale + slip, 238.0 * scale)
+  if is_finger {
+    tab.finger_move(css("#stage"), x, y)
+    tab.finger_up()
+  } else {
+    tab.point_at(css("#stage"), x, y)
+    tab.pointer_up()
+  }
+
+  tab.click("Skip ahead")
+  expect tab.is_visible("7 of 10") and counts(tab)[2] == 244
+}
+
+test "going on after a pause leaves the strength too, but circling slowly lowers it" {
+  set_time_limit(120s)
+  tab = open_game()
+  take_step(tab)
+  go_round(tab, 12, 100ms)
+  wait(1s)
+  for corner in 1..=18 {
+    wait(if corner <= 6 { 100ms } else { 350ms })
+    angle = F64(corner) * tau / 6.0
+    point(tab, 490.0 + 120.0 * angle.cos(), 238.0 + 120.0 * angle.sin())
+    if corner <= 6 { expect tab.value("How hard to swirl") == "7" }
+  }
+
+  expect tab.is_visible("2 of 10")
+  tab.pointer_up()
+  tab.click("Skip ahead")
+  expect counts(tab)[2] == 81
+}
