@@ -171,3 +171,59 @@ test "a shaky hand's lopsided circles still swirl" (is_phone: Bool, seed: u32) {
 
   expect hand.strength() == 5
 }
+
+type Percent = Int where 0 <= it <= 100
+type Milliseconds = Int where 300 <= it <= 60_000
+type Pixels = Int where -3 <= it <= 3
+
+// A finger that's held still may go on being reported.
+fn Hand.pause(edit self, time: Milliseconds, is_trembling: Bool) {
+  if not is_trembling { return @move(0.0, 0.0, F64(time) / 1000.0) }
+  for _ in 0..time / 20 {
+    @move(@pixel, 0.0, 0.0)
+    @move(-@pixel, 0.0, 0.02)
+  }
+}
+
+test "wherever the hand stops, even while its speed is changing, a slip changes nothing" (
+  pointer: Pointer,
+  first: Circle,
+  second: Strength,
+  turns: (Percent, Percent),
+  pause: Milliseconds,
+  slip: (Pixels, Pixels),
+) {
+  var hand = pointer.hand()
+  hand.circle(first, F64(turns.0) / 50.0)
+  hand.circle(Circle { ..first, strength: second }, F64(turns.1) / 100.0)
+  shown = hand.strength()
+  hand.move(F64(slip.0) * hand.pixel, F64(slip.1) * hand.pixel, F64(pause) / 1000.0)
+  expect hand.strength() == shown
+}
+
+test "nor does a pause count as slow circling when the hand goes on" (
+  pointer: Pointer,
+  circle: Circle,
+  turns: Percent,
+  pause: Milliseconds,
+  is_trembling: Bool,
+) {
+  var hand = pointer.hand()
+  hand.circle(circle, 2.0 + F64(turns) / 100.0)
+  hand.pause(pause, is_trembling)
+  for _ in 0..20 {
+    expect hand.strength() == circle.strength
+    hand.circle(circle, 0.05)
+  }
+}
+
+test "circling at another speed, however much slower, gives that speed's strength" (
+  pointer: Pointer,
+  circle: Circle,
+  second: Strength,
+) {
+  var hand = pointer.hand()
+  hand.circle(circle, 2.0)
+  hand.go(170.0 * F64(second), 5.0, if circle.is_clockwise { 120.0 } else { -120.0 })
+  expect hand.strength() == second
+}
