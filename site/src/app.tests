@@ -77,3 +77,18 @@ test "nor does it with another patch, whether that lives or dies" {
   tab.run_random_steps(60)
   expect counts(tab)[1..].sum() == counts(tab)[0]
 }
+
+test "from swirl 7 up, the advice is that supper is as clean as it can be" {
+  set_time_limit(120s)
+  (swirl, blown_away, bowls) = each(("7", 244, 8), ("10", 335, 5))
+  tab = open_game()
+  take_step(tab)
+  tab.type("How hard to swirl", "6")
+  expect news(tab)
+    .ends_with(". A harder swirl gets more husk out of your supper, but the wind takes more seed.")
+  tab.type("How hard to swirl", swirl)
+  expect news(tab)
+    .ends_with(". Your supper is as clean as it can be, and a harder swirl only loses more seed.")
+  take_step(tab)
+  expect counts(tab)[2] == blown_away and news(tab).contains("makes {bowls} bowls")
+}
