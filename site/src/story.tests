@@ -41,3 +41,13 @@ test "a grass that keeps its seed late into the summer is remarked on" {
   expect news(:field, Habits { day: 20 }, tame).ends_with("on the ground.")
   expect news(:field, Habits { day: 21 }, tame + crop([(:shed, 2)])).ends_with("on the ground.")
 }
+
+test "the advice promises a cleaner supper just when a harder swirl would give one" {
+  outcomes = crop([(:supper, 1000)])
+  bowls = List.filled_by(11, swirl => bowls_of_supper(Habits { swirl }, outcomes))
+  swirl = each(0..=10)
+  can_be_cleaner = bowls[swirl..].any(harder => harder > bowls[swirl])
+  advice = news(:tray, Habits { swirl }, outcomes)
+  expect advice.contains("gets more husk out") == can_be_cleaner
+  expect advice.contains("as clean as it can be") == not can_be_cleaner
+}
