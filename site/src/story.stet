@@ -1,13 +1,13 @@
 // What the page says about the season that's being played.
 import ./rules/habits { Habits }
 import ./rules/harvest { Outcome, count_of, scoop_size, survivors }
-import ./rules/record { bowls_of_supper }
+import ./rules/record { bowls_of_supper, clean_percent }
 import ./rules/scene { Scene }
 
 pub fn news(scene: Scene, habits: Habits, outcomes: [Outcome]) -> Text {
   match scene {
     :field => field_news(habits, outcomes)
-    :tray => tray_news(outcomes)
+    :tray => tray_news(habits, outcomes)
     :soil => soil_news(habits, outcomes)
     :spring => spring_news(outcomes)
   }
@@ -29,7 +29,7 @@ fn field_news(habits: Habits, outcomes: [Outcome]) -> Text {
     + "and {count_of(outcomes, :shed).with_commas()} fallen. {advice}"
 }
 
-fn tray_news(outcomes: [Outcome]) -> Text {
+fn tray_news(habits: Habits, outcomes: [Outcome]) -> Text {
   gathered = survivors(outcomes, 2).size
   if gathered == 0 { return "The basket came home with nothing but husks." }
   left = count_of(outcomes, :green) + count_of(outcomes, :clung)
@@ -39,8 +39,13 @@ fn tray_news(outcomes: [Outcome]) -> Text {
     ", and birds ate the {left.with_commas()} left on the stalks"
   }
 
-  "You brought home {seeds(gathered)}{birds}. A harder swirl gets more husk out of your supper, "
-    + "but the wind takes more seed."
+  advice = if clean_percent(habits.swirl) < 100 {
+    "A harder swirl gets more husk out of your supper, but the wind takes more seed."
+  } else {
+    "Your supper is as clean as it can be, and a harder swirl only loses more seed."
+  }
+
+  "You brought home {seeds(gathered)}{birds}. {advice}"
 }
 
 fn soil_news(habits: Habits, outcomes: [Outcome]) -> Text {
