@@ -1,5 +1,7 @@
 # Reviews
 
+The bugs below have since been fixed, and the owner has settled the questions. README.md says what holds today.
+
 ## 2027-01-09, of e05b1e4
 
 A second review of the same code, looking where the one below didn't. That one says how to open a garden, and its bug is still open. All of this was seen on the built page in Chromium. Phones, touches and slow processors were Chromium's emulations.
