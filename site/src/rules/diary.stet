@@ -24,6 +24,8 @@ pub fn Diary.begins_with(self, other: Diary) -> Bool {
 }
 
 pub fn Diary.has_seasons_of(self, other: Diary) -> Bool {
+  claim result == (@begins_with(other) and other.begins_with(self))
+
   @number == other.number and @seasons == other.seasons
 }
 
