@@ -1,8 +1,8 @@
 import test_tabs { css, wait }
 import ./helpers { counts, heading, news, open_game, take_step }
-
 import ./rules/habits { Habits }
 import ./rules/other { Plan }
+import ./rules/samples { beating, deadly }
 
 with test_tabs
 
@@ -72,7 +72,7 @@ test "clicking about at random breaks nothing" {
 
 test "nor does it with another patch, whether that lives or dies" {
   set_time_limit(180s)
-  habits = each(Habits { tool: :beat }, Habits { day: 1, swirl: 10, depth: 8 })
+  habits = each(beating, deadly)
   tab = open_game(seasons: List.filled(18, Habits {}), other: Plan { parting: 10, habits })
   tab.run_random_steps(60)
   expect counts(tab)[1..].sum() == counts(tab)[0]

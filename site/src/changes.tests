@@ -4,7 +4,7 @@ import ./rules/garden { Garden }
 import ./rules/habits { Habits }
 import ./rules/harvest { Outcome }
 import ./rules/other { Plan }
-import ./rules/samples { century, ruinous }
+import ./rules/samples { century, mean_score, ruinous }
 import ./rules/seed { End }
 
 with test_tabs
@@ -24,19 +24,15 @@ fn shifts_by_hand(played: [Habits], from: Int, trait: Trait) -> List<F64> {
   for season, each_habits in played {
     var left = harvest.handle(patch.crop(), each_habits)
     for step, ends in lost_in {
-      before = mean(left, trait)
+      before = mean_score(left, trait)
       left.retain(outcome => not ends.has(outcome.end))
-      if season >= from { shifts[step] += mean(left, trait) - before }
+      if season >= from { shifts[step] += 12.5 * (mean_score(left, trait) - before) }
     }
 
     expect patch.play(each_habits)
   }
 
   shifts
-}
-
-fn mean(outcomes: [Outcome], trait: Trait) -> F64 {
-  F64(outcomes.sum(outcome => outcome.seed.genes.score(trait))) * 12.5 / F64(outcomes.size)
 }
 
 fn read_number(text: Str) -> F64 { text.replace("−", "-").to_float() else panic("not a number") }

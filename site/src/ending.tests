@@ -4,11 +4,9 @@ import ./helpers { counts, heading, let_it_grow, open_game, play_season, set_up 
 import ./rules/diary { Diary }
 import ./rules/habits { Habits }
 import ./rules/other { Plan }
-import ./rules/samples { century, ruinous }
+import ./rules/samples { beating, century, farming, foraging, ruinous }
 
 with test_tabs
-
-const farming = Habits { day: 24, tool: :cut, swirl: 8, depth: 6 }
 
 test "the hundredth season ends the game, with figures from the first and the last" {
   set_time_limit(120s)
@@ -41,7 +39,7 @@ test "the hundredth season ends the game, with figures from the first and the la
 
 test "a century of beating early leaves a wild grass" {
   set_time_limit(120s)
-  tab = open_game(seasons: List.filled(97, Habits { day: 10, tool: :beat, swirl: 0, depth: 0 }))
+  tab = open_game(seasons: List.filled(97, foraging))
   tab.click("Keep these habits through season 100")
   wait(3s)
   expect tab.is_visible("Still a wild grass")
@@ -50,7 +48,7 @@ test "a century of beating early leaves a wild grass" {
 
 test "after the last season, the keyboard can still move the sun and see what falls" {
   set_time_limit(120s)
-  seasons = List.filled(100, Habits { day: 10, tool: :beat, swirl: 0, depth: 0 })
+  seasons = List.filled(100, foraging)
   tab = open_game(seasons: seasons)
   crop = Diary { number: 7, seasons }.replay().crop()
   expect counts(tab)[1] == crop.count(seed => seed.is_shed_by(10))
@@ -113,11 +111,7 @@ test "on a phone, taking up the invitation brings all of its controls into view"
 
 test "the other patch ends as mine does" {
   set_time_limit(120s)
-  tab = open_game(seasons: century[..99], other: Plan {
-    parting: 0,
-    habits: Habits { tool: :beat },
-  })
-
+  tab = open_game(seasons: century[..99], other: Plan { parting: 0, habits: beating })
   play_season(tab)
   expect outcomes(tab)[4..] == ["A fat wild grass", "50 bowls last year"]
 }

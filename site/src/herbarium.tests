@@ -2,7 +2,7 @@ import test_tabs { BrowserTab, css }
 import ./helpers { let_it_grow, open_game, play_season, set_up }
 import ./rules/habits { Habits }
 import ./rules/other { Plan }
-import ./rules/samples { century, ruinous }
+import ./rules/samples { beating, century, ruinous }
 
 with test_tabs
 
@@ -21,9 +21,9 @@ test "a specimen is pressed as the tenth season ends, and names the habit that c
 }
 
 test "each specimen's label is about its own ten seasons" {
-  cutting = List.filled(10, Habits { day: 18, tool: :cut, swirl: 0, depth: 2 })
-  beating = List.filled(10, Habits { day: 18, tool: :beat, swirl: 0, depth: 2 })
-  tab = open_game(seasons: cutting + beating)
+  first_ten = List.filled(10, Habits { day: 18, tool: :cut, swirl: 0, depth: 2 })
+  second_ten = List.filled(10, Habits { day: 18, tool: :beat, swirl: 0, depth: 2 })
+  tab = open_game(seasons: first_ten + second_ten)
   expect labels(tab)[1..] == ["Tighter heads by cutting", "Looser heads by beating"]
 }
 
@@ -74,7 +74,7 @@ test "of several ways of taking a step, a label names the one that did most of t
 test "the other patch's labels tell of its own habits, and are the same after a reload" {
   set_time_limit(120s)
   tab = open_game(seasons: century)
-  set_up(tab, 0, Habits { day: 18, tool: :beat, swirl: 5, depth: 3 })
+  set_up(tab, 0, beating)
   row = labels(tab, row: ".other")
   expect row[5] == "Thinner coats by sowing fairly deep" and row[7] == "Looser heads by beating"
   tab.reload()

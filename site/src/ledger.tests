@@ -4,7 +4,7 @@ import ./rules/garden { Garden }
 import ./rules/habits { Habits }
 import ./rules/harvest { count_of }
 import ./rules/other { Plan }
-import ./rules/samples { century, ruinous }
+import ./rules/samples { beating, century, ruinous }
 
 with test_tabs
 
@@ -89,7 +89,6 @@ test "with my own habits, the other patch's ledger is the same as mine" {
 
 test "the other patch's ledger has the shared seasons, and then its own counts" {
   set_time_limit(120s)
-  beating = Habits { tool: :beat }
   tab = open_game(seasons: century[..12], other: Plan { parting: 0, habits: beating })
   expect ledger_of(tab, "The other patch")[0]
     .starts_with("1 | day 18, beat, swirl 5, 3 cm | 1260 | 258 | 224 | 658 | 120 | ")

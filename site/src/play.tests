@@ -3,7 +3,7 @@ import test_tabs { BrowserTab, css, open_tab, wait }
 import ./helpers {
   counts, heading, news, open_game, play_season, saved_diary, saved_seasons, take_step,
 }
-import ./rules/samples { first_saved_diary }
+import ./rules/samples { beating, first_saved_diary }
 
 with test_tabs
 
@@ -245,7 +245,7 @@ test "another tab's seasons or new patch always win, and otherwise unsaved seaso
       // Then another tab saves.
       theirs = match elsewhere {
         :nothing => copy start
-        :season => Diary { ..start, seasons: [Habits {}, Habits { tool: :beat }, Habits {}] }
+        :season => Diary { ..start, seasons: [Habits {}, beating, Habits {}] }
         :plan => Diary { ..start, other: Plan { parting: 0, habits: Habits { day: 9 } } }
         :new_patch => Diary { number: number + 1 }
       }

@@ -2,11 +2,9 @@ import json
 import test_tabs { BrowserTab, css, open_tab, wait }
 import ./helpers { counts, heading, let_it_grow, open_game, play_season, set_up, take_step }
 import ./rules/diary { Diary }
-import ./rules/samples { century, first_saved_diary, ruinous }
+import ./rules/samples { beating, century, first_saved_diary, ruinous }
 
 with test_tabs
-
-const beating = Habits { day: 18, tool: :beat, swirl: 5, depth: 3 }
 
 fn status_of(tab: BrowserTab) -> Text { tab.texts(css(".setup [role=status]")).join("") }
 fn saved(tab: BrowserTab) -> Diary { json.decode<Diary>(tab.stored(:local, "garden") else "") }

@@ -2,11 +2,9 @@ import test_tabs { BrowserTab, css, wait }
 import ./helpers { let_it_grow, open_game, set_up }
 import ./rules/habits { Habits }
 import ./rules/other { Plan }
-import ./rules/samples { century, garden_7, ruinous }
+import ./rules/samples { beating, century, deadly, garden_7, ruinous }
 
 with test_tabs
-
-const beating = Habits { day: 18, tool: :beat, swirl: 5, depth: 3 }
 
 fn title(tab: BrowserTab) -> Text { tab.texts(css(".notebook h2"))[0] }
 
@@ -106,11 +104,10 @@ test "a patch that died out is compared after its last whole season" {
 test "a patch that died out in its first season has no gap" {
   set_time_limit(120s)
   late = List.filled(41, Habits { day: 30, tool: :cut, swirl: 0, depth: 2 })
-  habits = Habits { ..ruinous, day: 1 }
   seeds = garden_7(late[..40]).crop()
-  expect seeds.any(seed => seed.lost_before_heap(habits) == :blown)
-    and seeds.all(seed => seed.lost_before_heap(habits) is not none)
-  tab = open_game(seasons: late, other: Plan { parting: 40, habits })
+  expect seeds.any(seed => seed.lost_before_heap(deadly) == :blown)
+    and seeds.all(seed => seed.lost_before_heap(deadly) is not none)
+  tab = open_game(seasons: late, other: Plan { parting: 40, habits: deadly })
   expect title(tab) == "Both patches after season 40"
   expect tab.texts(css(".note")) == [
     "The other patch died out in season 41, at the swirling. It never grew apart from yours, so there’s no gap.",

@@ -1,6 +1,7 @@
 import test_tabs { BrowserTab, TestColor, css, wait }
 import ./helpers { counts, open_game, take_step }
 import ./rules/habits { Habits }
+import ./rules/samples { deadly }
 
 with test_tabs
 
@@ -76,10 +77,7 @@ test "a step that's skipped partway leaves the next scene at its start" {
 
 test "spring is green only if something came up" {
   set_time_limit(120s)
-
-  // The ruinous habits leave one plant after a season, and none after two.
-  ruinous = Habits { day: 1, swirl: 10, depth: 8 }
-  (habits, has_come_up) = each((Habits {}, true), (ruinous, false))
+  (habits, has_come_up) = each((Habits {}, true), (deadly, false))
   tab = open_game(seasons: [habits])
   for _ in 0..3 { take_step(tab) }
   wait(1s)

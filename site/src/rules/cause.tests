@@ -1,13 +1,11 @@
 import ./diary { Diary }
 import ./genes { Genes }
-import ./harvest { Outcome }
-import ./samples { genes_with, outcome, season_of }
-
-const cut = Habits { tool: :cut }
-const beat = Habits { tool: :beat }
+import ./samples { beating, cutting, genes_with, mean_score, outcome, season_of }
 
 test "the step that moved the trait is named, and not the one that took the most seeds" {
-  records = [season_of(cut, [(:shed, 4), (:shed, 4), (:shed, 4), (:spilled, 2), (:sprouted, 6)])]
+  records = [
+    season_of(cutting, [(:shed, 4), (:shed, 4), (:shed, 4), (:spilled, 2), (:sprouted, 6)]),
+  ]
   expect cause_of(records, :grip)
     == Cause { manner: :cutting, shift: 25_000, reason: :loose_spilled }
 }
@@ -15,7 +13,7 @@ test "the step that moved the trait is named, and not the one that took the most
 test "the furthest shift is named even when the others outweigh it" {
   // The mean score starts at 3, and the first three steps take it to 4, 5 and 3.5.
   records = [
-    season_of(cut, [
+    season_of(cutting, [
       (:shed, 2), (:shed, 2), (:shed, 2), (:shed, 2), (:green, 1), (:green, 3),
       (:spilled, 3), (:spilled, 3), (:spilled, 3), (:blown, 8), (:sprouted, 3), (:sprouted, 4),
     ]),
@@ -26,16 +24,16 @@ test "the furthest shift is named even when the others outweigh it" {
 
 test "shifts that cancel over the seasons don't count" {
   records = [
-    season_of(cut, [(:spilled, 0), (:sprouted, 8)]),
-    season_of(beat, [(:clung, 8), (:sprouted, 0)]),
-    season_of(cut, [(:supper, 3), (:sprouted, 4)]),
+    season_of(cutting, [(:spilled, 0), (:sprouted, 8)]),
+    season_of(beating, [(:clung, 8), (:sprouted, 0)]),
+    season_of(cutting, [(:supper, 3), (:sprouted, 4)]),
   ]
   expect cause_of(records, :grip) == Cause { manner: :blind, shift: 6250, reason: none }
 }
 
 test "of two habits, the one that did the shifting is named, and not the commoner" {
-  slight = season_of(cut, [(:spilled, 3), (:sprouted, 4)])
-  records = [slight, season_of(beat, [(:clung, 8), (:sprouted, 0)]), slight]
+  slight = season_of(cutting, [(:spilled, 3), (:sprouted, 4)])
+  records = [slight, season_of(beating, [(:clung, 8), (:sprouted, 0)]), slight]
   expect cause_of(records, :grip)
     == Cause { manner: :beating, shift: -37_500, reason: :tight_clung }
 }
@@ -68,17 +66,13 @@ test "a reason isn't given for a loss that pushed the other way" {
 
 test "a loss is weighed over all of the habit's seasons" {
   // In each season it's the green seed that makes the heads tighter, whichever seed was shed.
-  helped = season_of(cut, [(:shed, 3), (:green, 0), (:sprouted, 8)])
-  hindered = season_of(cut, [(:shed, 8), (:green, 0), (:green, 0), (:sprouted, 8)])
+  helped = season_of(cutting, [(:shed, 3), (:green, 0), (:sprouted, 8)])
+  hindered = season_of(cutting, [(:shed, 8), (:green, 0), (:green, 0), (:sprouted, 8)])
   expect cause_of([helped, hindered], :grip)?.reason is none
   expect cause_of(List.filled(7, helped) + [hindered], :grip)?.reason == :loose_fell
 }
 
 type FewSeeds = List<(End, Genes)> where it.size <= 12
-
-fn mean_score(outcomes: [Outcome], trait: Trait) -> F64 {
-  F64(outcomes.sum(each => each.seed.genes.score(trait))) / F64(outcomes.size)
-}
 
 test "the seeds that a reason tells of really were as it says" (
   habits: Habits,
@@ -101,19 +95,19 @@ test "a habit isn't given the reason that belongs to another season's" {
 }
 
 test "a tie goes to the earlier step" {
-  records = [season_of(cut, [(:shed, 1), (:blown, 3), (:sprouted, 5)])]
+  records = [season_of(cutting, [(:shed, 1), (:blown, 3), (:sprouted, 5)])]
   expect total_shift(records, :timing, :grip) == total_shift(records, :swirling, :grip)
   expect strongest_step(records, :grip) == :timing
 }
 
 test "nothing is named where nothing moved" {
   expect cause_of([], :grip) is none
-  expect cause_of([season_of(cut, [(:shed, 1), (:sprouted, 5)])], :coat) is none
+  expect cause_of([season_of(cutting, [(:shed, 1), (:sprouted, 5)])], :coat) is none
 }
 
 test "the trait that changed most may have fallen" {
   outcomes = [outcome(:blown, genes_with(bristles: 8)), outcome(:sprouted, genes_with(grip: 3))]
-  expect most_changed([Record.of(cut, outcomes)]) == :bristles
+  expect most_changed([Record.of(cutting, outcomes)]) == :bristles
 }
 
 test "each manner begins where the page says" {

@@ -1,4 +1,4 @@
-import ./samples { first_saved_diary }
+import ./samples { beating, cutting, deadly, first_saved_diary }
 
 test "a diary grows the same garden again" (number: u32, seasons: [Habits; 4]) {
   set_time_limit(120s)
@@ -8,10 +8,13 @@ test "a diary grows the same garden again" (number: u32, seasons: [Habits; 4]) {
 }
 
 test "a diary grows the same garden, whichever one it's given to go on from" {
-  (cut, beat) = (Habits {}, Habits { tool: :beat })
-  diary = Diary { number: 7, seasons: [cut, beat, cut] }
-  (number, first) = (each(7, 8), each(cut, beat))
-  grown = Diary { number: u32(number), seasons: [first, beat, cut, cut][..each(0..=4)] }.replay()
+  diary = Diary { number: 7, seasons: [cutting, beating, cutting] }
+  (number, first) = (each(7, 8), each(cutting, beating))
+  grown = Diary {
+    number: u32(number),
+    seasons: [first, beating, cutting, cutting][..each(0..=4)],
+  }.replay()
+
   expect diary.replay(grown) == diary.replay()
 }
 
@@ -20,8 +23,7 @@ test "a diary that runs on too long stops at the hundredth season" {
 }
 
 test "a diary stops at a season in which nothing comes up, and doesn't skip it" {
-  ruinous = Habits { day: 1, swirl: 10, depth: 8 }
-  expect Diary { number: 7, seasons: [ruinous, ruinous, Habits {}] }.replay().records.size == 1
+  expect Diary { number: 7, seasons: [deadly, deadly, Habits {}] }.replay().records.size == 1
 }
 
 // The figures below were taken from the first version that saved gardens. If one of these tests
@@ -75,12 +77,16 @@ test "a saved century grows the garden that it did in the first version" {
 }
 
 test "a tab keeps what it hasn't saved, until another tab saves seasons or a new patch" {
-  (cut, beat) = (Habits {}, Habits { tool: :beat })
-  known = Diary { number: 7, seasons: [cut] }
-  mine = Diary { number: 7, seasons: [cut, beat, beat], other: Plan { parting: 0, habits: beat } }
-  expect mine.merged(known, Diary { ..known, other: Plan { parting: 0, habits: cut } }) == mine
-  expect mine.merged(known, Diary { number: 7, seasons: [cut, cut] })
-    == Diary { ..mine, seasons: [cut, cut] }
+  known = Diary { number: 7, seasons: [cutting] }
+  mine = Diary {
+    number: 7,
+    seasons: [cutting, beating, beating],
+    other: Plan { parting: 0, habits: beating },
+  }
+
+  expect mine.merged(known, Diary { ..known, other: Plan { parting: 0, habits: cutting } }) == mine
+  expect mine.merged(known, Diary { number: 7, seasons: [cutting, cutting] })
+    == Diary { ..mine, seasons: [cutting, cutting] }
   expect mine.merged(known, Diary { number: 8 }) == Diary { number: 8 }
   expect mine.merged(none, known) == known
 }

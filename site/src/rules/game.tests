@@ -1,4 +1,4 @@
-import ./samples { century, garden_7, ruinous }
+import ./samples { beating, century, deadly, garden_7, ruinous }
 
 type Move = choose(Habits) | begin_step | next_scene | finish_season
 type Moves = List<Move> where it.size <= 12
@@ -75,13 +75,13 @@ test "whatever is done with another patch, the game goes as it would have withou
 
 test "the other patch catches up, and then gains a season just when the garden does" {
   var game = Game(garden_7(century[..2]))
-  game.plan_other(Plan { parting: 0, habits: Habits { tool: :beat } })
+  game.plan_other(Plan { parting: 0, habits: beating })
   for _ in 0..3 { game.grow_other() }
   expect game.other?.seasons() == 2 and not game.is_other_behind()
   expect game.finish_season() and game.other?.seasons() == 3
 
   // A season of mine in which nothing comes up isn't one.
-  game.choose(Habits { day: 1, swirl: 10, depth: 8 })
+  game.choose(deadly)
   while game.finish_season() {}
   expect game.other?.seasons() == game.garden.records.size
 }

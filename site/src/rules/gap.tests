@@ -1,5 +1,5 @@
 import ./other { Plan }
-import ./samples { century, garden_7, grown_beside, season_of }
+import ./samples { beating, century, garden_7, grown_beside, season_of }
 
 test "the parts add up to the gap, and none is larger than the named one" (
   before: Habits,
@@ -53,8 +53,8 @@ test "a step was handled alike only if its own setting was the same in every sea
     == :alike
   expect handling_of([middle, high, low, middle], middle, :swirling, :bristles)
     == :differently(least: low, most: high, other: middle)
-  expect handling_of([Habits {}, Habits { tool: :beat }], Habits {}, :gathering, :grip)
-    == :differently(least: Habits { tool: :beat }, most: Habits {}, other: Habits {})
+  expect handling_of([Habits {}, beating], Habits {}, :gathering, :grip)
+    == :differently(least: beating, most: Habits {}, other: Habits {})
 }
 
 test "my habits before the parting, and after the season that's compared, don't count" {

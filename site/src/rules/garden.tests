@@ -1,3 +1,5 @@
+import ./samples { deadly, farming, foraging }
+
 fn after_a_century(number: u32, habits: Habits) -> Garden {
   var garden = Garden(number)
   for _ in 0..100 { expect garden.play(habits) }
@@ -7,7 +9,7 @@ fn after_a_century(number: u32, habits: Habits) -> Garden {
 fn points(garden: Garden, trait: Trait) -> Int { garden.tally_after(100).level(trait) / 1000 }
 
 test "cutting late, swirling hard and sowing deep makes a crop" {
-  garden = after_a_century(each(1, 2, 3), Habits { day: 24, tool: :cut, swirl: 8, depth: 6 })
+  garden = after_a_century(each(1, 2, 3), farming)
 
   // A patch this small loses a few genes by chance, so a trait often stops short of the limit.
   expect points(garden, :grip) > 85 and points(garden, :plumpness) >= 75
@@ -17,7 +19,7 @@ test "cutting late, swirling hard and sowing deep makes a crop" {
 }
 
 test "beating early, with no swirl and no digging, leaves it wild" {
-  garden = after_a_century(each(1, 2, 3), Habits { day: 10, tool: :beat, swirl: 0, depth: 0 })
+  garden = after_a_century(each(1, 2, 3), foraging)
   expect points(garden, :grip) < 10 and points(garden, :plumpness) < 30
   expect points(garden, :bristles) > 70 and points(garden, :lateness) < 20
 }
@@ -29,8 +31,7 @@ test "there's no season after the hundredth" {
 
 test "a season in which nothing comes up isn't kept" {
   var garden = Garden(1)
-  ruinous = Habits { day: 1, swirl: 10, depth: 8 }
-  while garden.play(ruinous) {}
+  while garden.play(deadly) {}
   expect garden.records.size < 5 and garden.plants.size > 0
   expect garden.play(Habits {})
 }

@@ -80,7 +80,7 @@ test "a habit's shift is passed over if another step shifted that trait further"
   expect labeled_trait(records + [less_tight]) == :grip
 }
 
-// A slow model, from the ticket's words. It tries every trait at every step that has a habit.
+// A slow model of README.md's rule for labels. It tries every trait at every step that has a habit.
 fn told_by_hand(records: [Record]) -> (Trait, Manner)? {
   var told: (Trait, Manner)? = none, largest = 0
   for trait in Trait.all {
@@ -90,7 +90,7 @@ fn told_by_hand(records: [Record]) -> (Trait, Manner)? {
       sign = if shifts[Int(step)] > 0 { 1 } else { -1 }
       if size < 1000 or sign * shifts.sum() < 1000 or size <= largest { continue }
 
-      // This is the spec's rule, which the ticket doesn't lift.
+      // SPEC.md asks that the step that's named is the one that shifted the trait most.
       if shifts.find_where(shift => shifts.all(other => other.abs() <= shift.abs())) != Int(step) {
         continue
       }

@@ -1,7 +1,7 @@
-// Seeds and patches made to order, and a saved diary, for the tests.
+// Seeds, habits and patches made to order, and a saved diary, for the tests.
 import ./diary { Diary }
 import ./garden { Garden }
-import ./genes { Genes, Score }
+import ./genes { Genes, Score, Trait }
 import ./habits { Habits }
 import ./harvest { Outcome }
 import ./other { OtherPatch, Plan }
@@ -35,6 +35,10 @@ fn byte(score: Score) -> u8 { u8((1 << score) - 1) }
 pub fn seed_with(genes: Genes, luck: Luck = lucky) -> Seed { Seed { genes, luck, place: 0 } }
 
 pub fn outcome(end: End, genes: Genes) -> Outcome { Outcome { seed: seed_with(genes), end } }
+
+pub fn mean_score(outcomes: [Outcome], trait: Trait) -> F64 {
+  F64(outcomes.sum(each => each.seed.genes.score(trait))) / F64(outcomes.size)
+}
 
 // A season with these habits, whose seeds each have an end and a score for grip.
 pub fn season_of(habits: Habits, seeds: [(End, Score)]) -> Record {
@@ -71,10 +75,21 @@ pub const first_saved_diary = `{"number":987654321,"seasons":[`
   + `{"day":30,"tool":"cut","swirl":10,"depth":8},`
   + `{"day":21,"tool":"beat","swirl":2,"depth":2}]}`
 
-pub const century = List.filled(100, Habits { day: 18, tool: :cut, swirl: 5, depth: 3 })
+// The starting habits, with each tool.
+pub const cutting = Habits { day: 18, tool: :cut, swirl: 5, depth: 3 }
+pub const beating = Habits { ..cutting, tool: :beat }
+
+pub const century = List.filled(100, cutting)
+
+// A century of these makes a crop, and a century of the next leaves a wild grass.
+pub const farming = Habits { day: 24, tool: :cut, swirl: 8, depth: 6 }
+pub const foraging = Habits { day: 10, tool: :beat, swirl: 0, depth: 0 }
 
 // Parted from garden 7 at Wild, a patch with these habits dies out in season 3.
 pub const ruinous = Habits { day: 3, tool: :cut, swirl: 10, depth: 8 }
+
+// These leave garden 7 one plant after a season, and none after two.
+pub const deadly = Habits { ..ruinous, day: 1 }
 
 pub fn garden_7(seasons: List<Habits>) -> Garden { Diary { number: 7, seasons }.replay() }
 
