@@ -1,5 +1,5 @@
 import test_tabs { BrowserTab, css, wait }
-import ./helpers { open_game, play_season }
+import ./helpers { notebook_title, open_game, play_season }
 import ./rules/garden { Garden }
 import ./rules/habits { Habits }
 import ./rules/harvest { Outcome }
@@ -81,24 +81,22 @@ table wording(trait: Trait) -> (Str, Str, Str) {
   :lateness  => ("Lateness", "Later ripening", "Earlier ripening")
 }
 
-fn title(tab: BrowserTab) -> Text { tab.texts(css(".notebook h2"))[0] }
-
 const two_ways = List.filled(10, Habits { day: 25, swirl: 8, depth: 6 })
   + List.filled(13, Habits { day: 10, tool: :beat, swirl: 2, depth: 0 })
 
 test "each card's bars, levels, named step and label are those of the seeds themselves" {
   set_time_limit(120s)
   tab = open_game(seasons: two_ways)
-  expect title(tab) == "What changed in seasons 21 to 23"
+  expect notebook_title(tab) == "What changed in seasons 21 to 23"
   check_cards(tab, two_ways, 20)
   tab.click(css(".pressing:nth-child(3) .sheet"))
-  expect title(tab) == "What changed in seasons 11 to 20"
+  expect notebook_title(tab) == "What changed in seasons 11 to 20"
   check_cards(tab, two_ways[..20], 10)
   tab.click("Since the wild")
-  expect title(tab) == "What changed in seasons 1 to 20"
+  expect notebook_title(tab) == "What changed in seasons 1 to 20"
   check_cards(tab, two_ways[..20], 0)
   tab.click(css("button.blank"))
-  expect title(tab) == "What changed in seasons 1 to 23"
+  expect notebook_title(tab) == "What changed in seasons 1 to 23"
 }
 
 test "a trait's line has a point for the wild grass and for each season" {
@@ -113,9 +111,9 @@ test "a trait's line has a point for the wild grass and for each season" {
 
 test "the notebook starts at the wild grass, and follows the first season" {
   tab = open_game()
-  expect title(tab) == "The wild grass" and tab.count(css(".cards dd")) == 0
+  expect notebook_title(tab) == "The wild grass" and tab.count(css(".cards dd")) == 0
   play_season(tab)
-  expect title(tab) == "What changed in season 1"
+  expect notebook_title(tab) == "What changed in season 1"
   outcomes = harvest.handle(Garden(7).crop(), Habits {})
   left = List.filled_by(6, steps => outcomes.count(each => each.end.steps_survived >= steps))
   expect tab.texts(css(".funnel")) == [
@@ -144,10 +142,10 @@ test "a new patch closes the notebook's page on the old one" {
   tab.click(css(".pressing:nth-child(3) .sheet"))
   tab.click("New patch")
   tab.click("Start again")
-  expect title(tab) == "The wild grass"
+  expect notebook_title(tab) == "The wild grass"
   tab.click("Keep these habits through season 10")
   wait(5s)
-  expect title(tab) == "What changed in seasons 1 to 10"
+  expect notebook_title(tab) == "What changed in seasons 1 to 10"
 }
 
 test "a bar points the way of its shift, and is as long as it's large" {
@@ -192,21 +190,21 @@ test "the other patch's changes are read as mine are, and the title says whose t
 
   instead = century[..10] + two_ways[10..]
   tab.click("What changed")
-  expect title(tab) == "Your patch: What changed in seasons 21 to 23"
+  expect notebook_title(tab) == "Your patch: What changed in seasons 21 to 23"
   tab.click(css(".other .sheet"))
-  expect title(tab) == "The other patch: What changed in seasons 11 to 20"
+  expect notebook_title(tab) == "The other patch: What changed in seasons 11 to 20"
   expect tab.count(css(".herbarium [aria-pressed=true]")) == 1
     and tab.count(css(".other [aria-pressed=true]")) == 1
   check_cards(tab, instead[..20], 10)
   tab.click(css(".other button.blank"))
   check_cards(tab, instead, 20)
   tab.click(css(".pressing:nth-child(2) > .sheet"))
-  expect title(tab) == "Your patch: What changed in seasons 1 to 10"
+  expect notebook_title(tab) == "Your patch: What changed in seasons 1 to 10"
   tab.click("The other patch")
-  expect title(tab) == "The other patch: What changed in seasons 1 to 10"
+  expect notebook_title(tab) == "The other patch: What changed in seasons 1 to 10"
   check_cards(tab, century[..10], 0)
   tab.click("Remove it")
-  expect title(tab).starts_with("What changed") and tab.count(css(".of-other")) == 0
+  expect notebook_title(tab).starts_with("What changed") and tab.count(css(".of-other")) == 0
 }
 
 test "the other patch's changes since the wild take in the seasons that it shared" {
@@ -218,7 +216,7 @@ test "the other patch's changes since the wild take in the seasons that it share
 
   tab.click("What changed")
   tab.click("The other patch")
-  expect title(tab) == "The other patch: What changed in seasons 1 to 100"
+  expect notebook_title(tab) == "The other patch: What changed in seasons 1 to 100"
   expect tab.texts(css(".trait-plumpness .levels")) == ["21.3 → 87.1"]
   expect tab.texts(css(".trait-plumpness dd"))[4] == "+41.5"
 }
@@ -228,6 +226,6 @@ test "the season in which the other patch died out gives no shifts" {
   tab = open_game(seasons: century[..12], other: Plan { parting: 0, habits: ruinous })
   tab.click("What changed")
   tab.click(css(".other .blank"))
-  expect title(tab) == "The other patch: What changed in seasons 1 to 2"
+  expect notebook_title(tab) == "The other patch: What changed in seasons 1 to 2"
   check_cards(tab, [ruinous, ruinous], 0)
 }

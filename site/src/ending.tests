@@ -1,10 +1,8 @@
-import json
 import test_tabs { BrowserTab, css, wait }
 import ./helpers { counts, heading, let_it_grow, open_game, play_season, set_up }
-import ./rules/diary { Diary }
 import ./rules/habits { Habits }
 import ./rules/other { Plan }
-import ./rules/samples { beating, century, farming, foraging, ruinous }
+import ./rules/samples { beating, century, farming, foraging, garden_7, ruinous }
 
 with test_tabs
 
@@ -15,7 +13,7 @@ test "the hundredth season ends the game, with figures from the first and the la
   play_season(tab)
   expect tab.is_visible("You’ve made a crop") and tab.count(css("#proceed")) == 0
 
-  finished = Diary { number: 7, seasons: List.filled(100, farming) }.replay()
+  finished = garden_7(List.filled(100, farming))
   (first, last) = (Garden(7).crop(), finished.crop())
   expect tab.texts(css(".ending dt")) == [
     "Seed that falls by day 30",
@@ -50,7 +48,7 @@ test "after the last season, the keyboard can still move the sun and see what fa
   set_time_limit(120s)
   seasons = List.filled(100, foraging)
   tab = open_game(seasons: seasons)
-  crop = Diary { number: 7, seasons }.replay().crop()
+  crop = garden_7(seasons).crop()
   expect counts(tab)[1] == crop.count(seed => seed.is_shed_by(10))
   tab.press_in("Day of the summer", "end")
   expect counts(tab)[1] == crop.count(seed => seed.is_shed_by(30))
@@ -62,8 +60,7 @@ test "a gardener who did the utmost isn't told to have done more" {
 
   // One lean year leaves this garden a single plant, without the genes for a crop.
   utmost = Habits { day: 30, tool: :cut, swirl: 10, depth: 8 }
-  tab = open_game()
-  tab.store(:local, "garden", json.encode(Diary { number: 97, seasons: List.filled(100, utmost) }))
+  tab = open_game(garden: 97, seasons: List.filled(100, utmost))
   expect tab.is_visible("Still a wild grass")
   expect not tab.has_text(css(".ending"), "it would be another story")
   expect tab.has_text(css(".ending"), "a lean year can lose the genes")

@@ -1,36 +1,59 @@
 import math { tau }
 import test_tabs { BoundingBox, BrowserTab, css, wait }
-import ./helpers { counts, open_game, saved_seasons, take_step }
+import ./helpers { counts, on_stage, open_game, saved_seasons, take_step }
 
 with test_tabs
 
-// Points at a place that's given in the stage's own units.
-fn point(tab: BrowserTab, x: F64, y: F64) {
-  scale = tab.bounding_box(css("#stage")).width / 960.0
-  tab.point_at(css("#stage"), x * scale, y * scale)
+type Pointer = mouse | finger
+
+// These take a place in the stage's own units.
+fn Pointer.press(self, tab: BrowserTab, x: F64, y: F64) {
+  (across, down) = on_stage(tab, x, y)
+  if self == :finger { return tab.finger_down(css("#stage"), across, down) }
+  tab.point_at(css("#stage"), across, down)
+  tab.pointer_down()
 }
 
-// Goes round a hexagon whose sides are 120 long.
-fn go_round(tab: BrowserTab, sides: Int, time_a_side: Duration) {
-  point(tab, 610.0, 238.0)
-  tab.pointer_down()
-  for corner in 1..=sides {
-    wait(time_a_side)
-    angle = F64(corner) * tau / 6.0
-    point(tab, 490.0 + 120.0 * angle.cos(), 238.0 + 120.0 * angle.sin())
+// `slip` is how many pixels it goes wide of the place.
+fn Pointer.move(self, tab: BrowserTab, x: F64, y: F64, slip: F64 = 0.0) {
+  (across, down) = on_stage(tab, x, y)
+  match self {
+    :mouse => tab.point_at(css("#stage"), across + slip, down)
+    :finger => tab.finger_move(css("#stage"), across + slip, down)
   }
 }
 
+fn Pointer.lift(self, tab: BrowserTab) {
+  if self == :finger { tab.finger_up() } else { tab.pointer_up() }
+}
+
+// The tray is circled by a hexagon whose sides are 120 long. Its corners are counted clockwise.
+fn Pointer.move_to_corner(self, tab: BrowserTab, corner: Int, slip: F64 = 0.0) {
+  angle = F64(corner) * tau / 6.0
+  @move(tab, 490.0 + 120.0 * angle.cos(), 238.0 + 120.0 * angle.sin(), slip)
+}
+
+// Presses at corner 0 and goes round, the other way if `way` is −1.
+fn Pointer.go_round(self, tab: BrowserTab, sides: Int, time_a_side: Duration, way: Int = 1) {
+  @press(tab, 610.0, 238.0)
+  for corner in 1..=sides {
+    wait(time_a_side)
+    @move_to_corner(tab, way * corner)
+  }
+}
+
+const mouse = Pointer.mouse
+const finger = Pointer.finger
+
 test "dragging the sun sets the day, until it's let go" {
   tab = open_game()
-  point(tab, 90.0, 100.0)
-  tab.pointer_down()
+  mouse.press(tab, 90.0, 100.0)
   expect tab.value("When to harvest") == "1"
-  point(tab, 332.0, 100.0)
+  mouse.move(tab, 332.0, 100.0)
   expect tab.value("When to harvest") == "10"
-  point(tab, 950.0, 100.0)
+  mouse.move(tab, 950.0, 100.0)
   tab.pointer_up()
-  point(tab, 332.0, 100.0)
+  mouse.move(tab, 332.0, 100.0)
   expect tab.value("When to harvest") == "30"
 }
 
@@ -39,7 +62,7 @@ test "circling faster swirls harder, and letting go finishes the swirl" {
   (time_a_side, strength) = each((350ms, "2"), (100ms, "7"))
   tab = open_game()
   take_step(tab)
-  go_round(tab, 8, time_a_side)
+  mouse.go_round(tab, 8, time_a_side)
   expect tab.value("How hard to swirl") == strength and tab.is_visible("Swirl the tray")
   tab.pointer_up()
   wait(5s)
@@ -49,7 +72,7 @@ test "circling faster swirls harder, and letting go finishes the swirl" {
 test "a nudge of the tray does nothing" {
   tab = open_game()
   take_step(tab)
-  go_round(tab, 2, 50ms)
+  mouse.go_round(tab, 2, 50ms)
   tab.pointer_up()
   expect tab.is_visible("Swirl the tray") and tab.value("How hard to swirl") == "5"
 }
@@ -57,7 +80,7 @@ test "a nudge of the tray does nothing" {
 test "a swirl that's finished by the keyboard isn't finished again by letting go" {
   tab = open_game()
   take_step(tab)
-  go_round(tab, 8, 100ms)
+  mouse.go_round(tab, 8, 100ms)
   tab.press_in(css("#proceed"), "enter")
   tab.pointer_up()
   expect tab.is_visible("Skip ahead")
@@ -67,15 +90,13 @@ test "dragging the stick sets the depth, but not once the seed is up" {
   tab = open_game()
   take_step(tab)
   take_step(tab)
-  point(tab, 112.0, 100.0)
-  tab.pointer_down()
+  mouse.press(tab, 112.0, 100.0)
   expect tab.value("How deep to sow") == "0"
-  point(tab, 112.0, 385.0)
+  mouse.move(tab, 112.0, 385.0)
   tab.pointer_up()
   expect tab.value("How deep to sow") == "6"
   take_step(tab)
-  point(tab, 112.0, 240.0)
-  tab.pointer_down()
+  mouse.press(tab, 112.0, 240.0)
   tab.pointer_up()
   expect tab.value("How deep to sow") == "6"
 }
@@ -94,7 +115,7 @@ test "wherever the picture can be dragged, there's a slider that moves with it" 
   tab = open_game(seasons: List.filled(seasons, Habits {}))
   for _ in 0..steps { take_step(tab) }
   (screen, before) = (tab.screen(), sliders(tab))
-  go_round(tab, 8, 100ms)
+  mouse.go_round(tab, 8, 100ms)
   expect (tab.screen() != screen) == (tab.count(css(".hint")) == 1)
   expect (tab.screen() != screen) == (sliders(tab) != before)
 }
@@ -164,18 +185,6 @@ fn center_picture(tab: BrowserTab, width: Int, height: Int) {
   tab.scroll_by(css("html"), 0.0, picture.y + (picture.height - F64(height)) / 2.0)
 }
 
-// Circles as go_round does, with a finger.
-fn finger_round(tab: BrowserTab, sides: Int, time_a_side: Duration, way: F64 = 1.0) {
-  scale = tab.bounding_box(css("#stage")).width / 960.0
-  tab.finger_down(css("#stage"), 610.0 * scale, 238.0 * scale)
-  for corner in 1..=sides {
-    wait(time_a_side)
-    angle = way * F64(corner) * tau / 6.0
-    (x, y) = (490.0 + 120.0 * angle.cos(), 238.0 + 120.0 * angle.sin())
-    tab.finger_move(css("#stage"), x * scale, y * scale)
-  }
-}
-
 fn is_on_screen(box: BoundingBox, height: Int) -> Bool {
   box.y >= 0.0 and box.y + box.height <= F64(height)
 }
@@ -186,15 +195,14 @@ test "on a phone held sideways, the button to sow is in sight once the tray has 
   tab = open_game(has_touch: true)
   take_step(tab)
   center_picture(tab, width, height)
-  finger_round(tab, 8, 100ms)
+  finger.go_round(tab, 8, 100ms)
   tab.finger_up()
   wait(5s)
   expect is_on_screen(tab.bounding_box("Sow the scoop"), height)
   expect tab.value("How deep to sow") == "3"
 
-  scale = tab.bounding_box(css("#stage")).width / 960.0
-  tab.finger_down(css("#stage"), 112.0 * scale, 299.0 * scale)
-  tab.finger_move(css("#stage"), 112.0 * scale, 385.0 * scale)
+  finger.press(tab, 112.0, 299.0)
+  finger.move(tab, 112.0, 385.0)
   tab.finger_up()
   expect tab.value("How deep to sow") == "6"
   tab.tap("Sow the scoop")
@@ -246,7 +254,7 @@ test "a finger that circles either way round swirls the tray" {
   tab = open_game(has_touch: true)
   tab.resize(390, 800)
   take_step(tab)
-  finger_round(tab, 8, 100ms, way: each(1.0, -1.0))
+  finger.go_round(tab, 8, 100ms, way: each(1, -1))
   tab.finger_up()
   tab.click("Skip ahead")
   expect tab.value("How hard to swirl") == "7" and counts(tab)[2] == 244
@@ -254,23 +262,15 @@ test "a finger that circles either way round swirls the tray" {
 
 test "a pause, and a slip while letting go, leave the strength as it was shown" {
   set_time_limit(120s)
-  (is_finger, pause, slip) =
-    each((false, 300ms, 3.0), (false, 1s, 1.0), (true, 1s, 3.0), (true, 5s, 1.0))
-  tab = open_game(has_touch: is_finger)
+  (pointer, pause, slip) =
+    each((mouse, 300ms, 3.0), (mouse, 1s, 1.0), (finger, 1s, 3.0), (finger, 5s, 1.0))
+  tab = open_game(has_touch: pointer == finger)
   take_step(tab)
-  if is_finger { finger_round(tab, 12, 100ms) } else { go_round(tab, 12, 100ms) }
+  pointer.go_round(tab, 12, 100ms)
   expect tab.is_visible("7 of 10")
   wait(pause)
-  scale = tab.bounding_box(css("#stage")).width / 960.0
-  (x, y) = (610.0 * scale + slip, 238.0 * scale)
-  if is_finger {
-    tab.finger_move(css("#stage"), x, y)
-    tab.finger_up()
-  } else {
-    tab.point_at(css("#stage"), x, y)
-    tab.pointer_up()
-  }
-
+  pointer.move_to_corner(tab, 12, slip)
+  pointer.lift(tab)
   tab.click("Skip ahead")
   expect tab.is_visible("7 of 10") and counts(tab)[2] == 244
 }
@@ -279,12 +279,11 @@ test "going on after a pause leaves the strength too, but circling slowly lowers
   set_time_limit(120s)
   tab = open_game()
   take_step(tab)
-  go_round(tab, 12, 100ms)
+  mouse.go_round(tab, 12, 100ms)
   wait(1s)
   for corner in 1..=18 {
     wait(if corner <= 6 { 100ms } else { 350ms })
-    angle = F64(corner) * tau / 6.0
-    point(tab, 490.0 + 120.0 * angle.cos(), 238.0 + 120.0 * angle.sin())
+    mouse.move_to_corner(tab, corner)
     if corner <= 6 { expect tab.value("How hard to swirl") == "7" }
   }
 

@@ -5,20 +5,39 @@ import ./rules/diary { Diary }
 import ./rules/habits { Habits }
 import ./rules/other { Plan }
 
-// Opens garden 7, after these seasons. Every frame draws the whole patch, so the tests run few.
+// Every frame draws the whole patch, so the tests run few.
+fn blank_tab(browser: Str = "tab") -> BrowserTab {
+  tab = open_blank_tab(browser: browser)
+  tab.set_frame_rate(2)
+  tab
+}
+
+// Opens a tab on whatever is saved already, if anything is.
+pub fn open_page() -> BrowserTab {
+  tab = blank_tab()
+  tab.visit("/")
+  tab
+}
+
+// Opens a garden after these seasons.
 pub fn open_game(
+  garden: u32 = 7,
   seasons: List<Habits> = [],
   has_touch: Bool = false,
   browser: Str = "tab",
   other: Plan? = none,
 ) -> BrowserTab {
-  tab = open_blank_tab(browser: browser)
+  tab = blank_tab(browser)
   if has_touch { tab.add_touch_screen() }
-  tab.set_frame_rate(2)
-  tab.store(:local, "garden", json.encode(Diary { number: 7, seasons, other }))
+  store_diary(tab, Diary { number: garden, seasons, other })
   tab.visit("/")
   if other is not none { let_it_grow() }
   tab
+}
+
+// Saves a diary as another tab would.
+pub fn store_diary(tab: BrowserTab, diary: Diary, is_heard: Bool = true) {
+  tab.store(:local, "garden", json.encode(diary), is_heard)
 }
 
 pub fn saved_diary(tab: BrowserTab) -> Diary {
@@ -33,6 +52,18 @@ pub fn counts(tab: BrowserTab) -> List<Int> { tab.texts(css(".count dd")).map(nu
 pub fn number(text: Str) -> Int { text.replace(",", "").to_int() else panic("not a number") }
 pub fn news(tab: BrowserTab) -> Text { tab.texts(css(".news")).join("") }
 pub fn heading(tab: BrowserTab) -> Text { tab.texts(css(".panel h2")).join("") }
+pub fn notebook_title(tab: BrowserTab) -> Text { tab.texts(css(".notebook h2"))[0] }
+
+// The rows that the seed ledger is showing.
+pub fn ledger_rows(tab: BrowserTab) -> List<Text> {
+  tab.texts(css(".ledger tbody tr > *")).chunks(9).map(cells => cells.join(" | "))
+}
+
+// The pixel of the picture that's at this place in the stage's own units.
+pub fn on_stage(tab: BrowserTab, x: F64, y: F64) -> (F64, F64) {
+  scale = tab.bounding_box(css("#stage")).width / 960.0
+  (x * scale, y * scale)
+}
 
 // Takes the scene's step, without waiting for it to play out.
 pub fn take_step(tab: BrowserTab) {
@@ -42,6 +73,12 @@ pub fn take_step(tab: BrowserTab) {
 
 pub fn play_season(tab: BrowserTab) {
   for _ in 0..4 { take_step(tab) }
+}
+
+// Plays one season by starting a run of them and stopping it, which takes fewer clicks.
+pub fn skip_season(tab: BrowserTab) {
+  tab.click(css("#repeat"))
+  if tab.is_visible("Stop here") { tab.click("Stop here") }
 }
 
 // Waits for as long as the other patch could take to catch up.

@@ -1,5 +1,5 @@
 import test_tabs { BrowserTab, css, wait }
-import ./helpers { counts, number, open_game, take_step }
+import ./helpers { counts, ledger_rows, notebook_title, number, open_game, take_step }
 import ./rules/garden { Garden }
 import ./rules/habits { Habits }
 import ./rules/harvest { count_of }
@@ -67,14 +67,14 @@ test "the bar under the picture gives each fate its share of the seeds" {
 fn ledger_of(tab: BrowserTab, whose: Str) -> List<Text> {
   tab.click("Seed ledger")
   tab.click(whose)
-  expect tab.texts(css(".notebook h2"))[0].starts_with("{whose}: ")
+  expect notebook_title(tab).starts_with("{whose}: ")
   while tab.is_visible("Previous page") and not tab.is_disabled("Previous page") {
     tab.click("Previous page")
   }
 
   var rows = List<Text>()
   loop {
-    rows.append(tab.texts(css(".ledger tbody tr > *")).chunks(9).map(cells => cells.join(" | ")))
+    rows.append(ledger_rows(tab))
     if rows.last()?.starts_with("1 |") == true { return rows.reversed() }
     tab.click("Next page")
   }

@@ -1,7 +1,7 @@
-import json
-import test_tabs { BrowserTab, css, open_tab, wait }
+import test_tabs { BrowserTab, css, wait }
 import ./helpers {
-  counts, heading, news, open_game, play_season, saved_diary, saved_seasons, take_step,
+  counts, heading, ledger_rows, news, open_game, open_page, play_season, saved_diary, saved_seasons,
+  skip_season, store_diary, take_step,
 }
 import ./rules/samples { beating, first_saved_diary }
 
@@ -34,7 +34,7 @@ test "a garden that the first version saved has the ledger that it had then" {
   tab.store(:local, "garden", first_saved_diary)
   tab.reload()
   tab.click("Seed ledger")
-  expect tab.texts(css(".ledger tbody tr > *")).chunks(9).map(cells => cells.join(" | ")) == [
+  expect ledger_rows(tab) == [
     "4 | day 21, beat, swirl 2, 2 cm | 630 | 189 | 32 | 297 | 112 | 98 | 3",
     "3 | day 30, cut, swirl 10, 8 cm | 1372 | 1018 | 223 | 11 | 120 | 45 | 0",
     "2 | day 9, beat, swirl 0, 0 cm | 1386 | 34 | 0 | 1248 | 104 | 98 | 2",
@@ -66,10 +66,10 @@ test "agreeing to lose one patch doesn't erase another that was grown meanwhile"
   set_time_limit(120s)
   tab = open_game(seasons: [Habits {}])
   tab.click("New patch")
-  other = json.encode(Diary { number: 9, seasons: List.filled(30, Habits {}) })
-  tab.store(:local, "garden", other, is_heard: each(true, false))
+  other = Diary { number: 9, seasons: List.filled(30, Habits {}) }
+  store_diary(tab, other, is_heard: each(true, false))
   tab.click("Start again")
-  expect tab.stored(:local, "garden") == other
+  expect saved_diary(tab) == other
   expect tab.has_text(css("dialog"), "its 30 seasons")
   tab.click("Start again")
   expect heading(tab) == "Season 1 of 100"
@@ -135,13 +135,12 @@ test "a new patch doesn't go on with the old one's run of seasons" {
 test "two tabs that run at once end up with the one garden that's saved" {
   set_time_limit(120s)
   first = open_game()
-  second = open_tab("/")
-  second.set_frame_rate(2)
+  second = open_page()
   first.click("Keep these habits through season 10")
   second.click("Beat with a stick")
   second.click("Keep these habits through season 10")
   wait(5s)
-  diary = json.decode<Diary>(first.stored(:local, "garden") else "")
+  diary = saved_diary(first)
   expect diary.seasons.size == 10
     and diary.seasons[0].tool == :cut
     and diary.seasons[9].tool == :beat
@@ -189,8 +188,7 @@ test "a tab that once couldn't save leaves the seasons that another saves later"
   first.click("Beat with a stick")
   play_season(first)
   first.set_storage_full(false)
-  second = open_tab("/")
-  second.set_frame_rate(2)
+  second = open_page()
   for pressing in [10, 20] {
     second.click("Keep these habits through season {pressing}")
     wait(4s)
@@ -214,8 +212,7 @@ const my_plan = Plan { parting: 0, habits: Habits {} }
 // diary with that change.
 fn do_here(tab: BrowserTab, doing: Doing, diary: Diary) -> Diary {
   if doing == :season {
-    tab.click(css("#repeat"))
-    if tab.is_visible("Stop here") { tab.click("Stop here") }
+    skip_season(tab)
     Diary { ..diary, seasons: diary.seasons + [Habits {}] }
   } else if tab.is_visible("Remove it") {
     tab.click("Remove it")
@@ -235,7 +232,7 @@ test "another tab's seasons or new patch always win, and otherwise unsaved seaso
     for is_heard in [true, false] {
       number += 2
       start = Diary { number, seasons: [Habits {}] }
-      tab.store(:local, "garden", json.encode(start))
+      store_diary(tab, start)
 
       // This tab does something that can't be saved.
       tab.set_storage_full(true)
@@ -250,7 +247,7 @@ test "another tab's seasons or new patch always win, and otherwise unsaved seaso
         :new_patch => Diary { number: number + 1 }
       }
 
-      if elsewhere != :nothing { tab.store(:local, "garden", json.encode(theirs), is_heard) }
+      if elsewhere != :nothing { store_diary(tab, theirs, is_heard) }
       has_lost = elsewhere is :season | :new_patch
       if has_lost { mine.seasons = theirs.seasons }
       if refused != :plan or elsewhere == :new_patch { mine.other = theirs.other }

@@ -1,13 +1,14 @@
-import json
-import test_tabs { BrowserTab, css, open_tab, wait }
-import ./helpers { counts, heading, let_it_grow, open_game, play_season, set_up, take_step }
+import test_tabs { BrowserTab, css, wait }
+import ./helpers {
+  counts, heading, let_it_grow, open_game, open_page, play_season, saved_diary, set_up, store_diary,
+  take_step,
+}
 import ./rules/diary { Diary }
 import ./rules/samples { beating, century, first_saved_diary, ruinous }
 
 with test_tabs
 
 fn status_of(tab: BrowserTab) -> Text { tab.texts(css(".setup [role=status]")).join("") }
-fn saved(tab: BrowserTab) -> Diary { json.decode<Diary>(tab.stored(:local, "garden") else "") }
 
 test "it parts at Wild or any pressed specimen but the last" {
   set_time_limit(120s)
@@ -28,7 +29,7 @@ test "it can be changed while it catches up, and says when it has, or that it di
   expect status_of(tab) == "It died out in season 3, at the sowing, which took its last seed."
   set_up(tab, 20, beating)
   expect status_of(tab) == "It has as many seasons as yours."
-  expect saved(tab)
+  expect saved_diary(tab)
     == Diary { number: 7, seasons: century[..30], other: Plan { parting: 20, habits: beating } }
 }
 
@@ -45,8 +46,8 @@ test "setting it up, changing it and removing it leave the season just where it 
   expect tab.is_visible("Grow another patch") and tab.is_visible("Swirl the tray")
   expect counts(tab) == before and tab.texts(css(".panel")) == panel
   for _ in 0..3 { take_step(tab) }
-  expect saved(tab) == Diary { number: 7, seasons: century[..11] }
-  expect counts(tab)[0] == saved(tab).replay().plants.size * 14
+  expect saved_diary(tab) == Diary { number: 7, seasons: century[..11] }
+  expect counts(tab)[0] == saved_diary(tab).replay().plants.size * 14
 }
 
 test "nor do they stop a step that's playing out, or a run of seasons" {
@@ -60,13 +61,12 @@ test "nor do they stop a step that's playing out, or a run of seasons" {
   tab.click("Keep these habits through season 10")
   set_up(tab, 0, ruinous)
   wait(2s)
-  expect saved(tab).seasons == century[..10] and saved(tab).other?.habits == ruinous
+  expect saved_diary(tab).seasons == century[..10] and saved_diary(tab).other?.habits == ruinous
 }
 
 test "it lasts through a reload, even on a first visit, until it's removed" {
   set_time_limit(120s)
-  tab = open_tab("/")
-  tab.set_frame_rate(2)
+  tab = open_page()
   wild = counts(tab)
   set_up(tab, 0, Habits { day: 9, tool: :beat, swirl: 2, depth: 7 })
   tab.reload()
@@ -105,8 +105,7 @@ test "a saved parting that the garden hasn't reached gives no other patch" {
 test "what's done with it in one tab shows in another, whose season goes on" {
   set_time_limit(120s)
   playing = open_game(seasons: century[..3])
-  choosing = open_tab("/")
-  choosing.set_frame_rate(2)
+  choosing = open_page()
   take_step(playing)
   playing.type("How hard to swirl", "9")
   set_up(choosing, 0, ruinous)
@@ -120,7 +119,7 @@ test "what's done with it in one tab shows in another, whose season goes on" {
   set_up(choosing, 0, beating)
   wait(3s)
   expect heading(playing) == "Season 11 of 100" and heading(choosing) == "Season 11 of 100"
-  expect saved(playing).other?.habits == beating
+  expect saved_diary(playing).other?.habits == beating
 }
 
 test "changing it in another tab doesn't lose a season that this one couldn't save" {
@@ -129,23 +128,18 @@ test "changing it in another tab doesn't lose a season that this one couldn't sa
   tab.set_storage_full(true)
   play_season(tab)
   tab.set_storage_full(false)
-  tab.store(:local, "garden", json.encode(Diary { number: 7, seasons: century[..1] }))
+  store_diary(tab, Diary { number: 7, seasons: century[..1] })
   expect heading(tab) == "Season 3 of 100"
 }
 
 test "changing it doesn't undo seasons that another tab saved, even if this one hadn't heard" {
   set_time_limit(120s)
   tab = open_game(seasons: century[..1], other: Plan { parting: 0, habits: beating })
-  tab.store(
-    :local,
-    "garden",
-    json.encode(Diary { ..saved(tab), seasons: century[..4] }),
-    is_heard: false,
-  )
+  store_diary(tab, Diary { ..saved_diary(tab), seasons: century[..4] }, is_heard: false)
   expect heading(tab) == "Season 2 of 100"
   tab.click("Cut it")
   expect heading(tab) == "Season 5 of 100"
-  expect saved(tab)
+  expect saved_diary(tab)
     == Diary { number: 7, seasons: century[..4], other: Plan { parting: 0, habits: century[0] } }
 }
 
@@ -158,7 +152,7 @@ test "changing it doesn't lose a season that couldn't be saved" {
   expect heading(tab) == "Season 3 of 100" and tab.is_visible("Remove it")
   tab.set_storage_full(false)
   tab.click("Cut it")
-  expect saved(tab).seasons == century[..2]
+  expect saved_diary(tab).seasons == century[..2]
 }
 
 test "the keyboard sets it up, changes it and removes it, and keeps its place" {
@@ -171,7 +165,7 @@ test "the keyboard sets it up, changes it and removes it, and keeps its place" {
   }
 
   let_it_grow()
-  expect saved(tab).other
+  expect saved_diary(tab).other
     == Plan { parting: 10, habits: Habits { day: 1, tool: :beat, swirl: 10, depth: 4 } }
   tab.press_in("Remove it", "enter")
   expect tab.is_focused("Grow another patch")
@@ -182,5 +176,5 @@ test "changing it doesn't lose the garden to a save that was quietly cleared or 
   tab = open_game(seasons: century[..4], other: Plan { parting: 0, habits: beating })
   tab.store(:local, "garden", each(none, some("spoiled")), is_heard: false)
   tab.click("Cut it")
-  expect heading(tab) == "Season 5 of 100" and saved(tab).seasons == century[..4]
+  expect heading(tab) == "Season 5 of 100" and saved_diary(tab).seasons == century[..4]
 }

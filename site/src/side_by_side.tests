@@ -1,12 +1,10 @@
 import test_tabs { BrowserTab, css, wait }
-import ./helpers { let_it_grow, open_game, set_up }
+import ./helpers { let_it_grow, notebook_title, open_game, set_up, skip_season }
 import ./rules/habits { Habits }
 import ./rules/other { Plan }
 import ./rules/samples { beating, century, deadly, garden_7, ruinous }
 
 with test_tabs
-
-fn title(tab: BrowserTab) -> Text { tab.texts(css(".notebook h2"))[0] }
 
 fn on_card(tab: BrowserTab, trait: Trait, selector: Str) -> List<Text> {
   tab.texts(css(".trait-{trait.name} :is({selector})"))
@@ -22,7 +20,7 @@ fn sentence(tab: BrowserTab, trait: Trait) -> Text { on_card(tab, trait, "p b, .
 test "with my own habits, every gap and part is nothing, and no step is named" {
   set_time_limit(120s)
   tab = open_game(seasons: century, other: Plan { parting: 0, habits: century[0] })
-  expect title(tab) == "Both patches after season 100"
+  expect notebook_title(tab) == "Both patches after season 100"
   for trait in Trait.all {
     expect figures(tab, trait)[0] == "Gap 0.0" and named(tab, trait) == ""
     expect on_card(tab, trait, "dd") == ["0.0", "0.0", "0.0", "0.0", "0.0"]
@@ -34,7 +32,7 @@ test "a century of beating is compared with mine at its end, and at a specimen t
   set_time_limit(120s)
   tab = open_game(seasons: century)
   set_up(tab, 0, beating)
-  expect title(tab) == "Both patches after season 100"
+  expect notebook_title(tab) == "Both patches after season 100"
   expect figures(tab, :grip) == ["Gap −100.0", "Yours 100.0", "The other’s 0.0"]
   expect on_card(tab, :grip, "dt") == ["Timing", "Gathering", "Swirling", "Scooping", "Sowing"]
   expect on_card(tab, :grip, "dd") == ["−16.0", "−96.3", "+2.0", "+4.0", "+6.4"]
@@ -49,13 +47,13 @@ test "a century of beating is compared with mine at its end, and at a specimen t
 
   tab.type("Compare at", "Season 10")
   tab.press("enter")
-  expect title(tab) == "Both patches after season 10"
+  expect notebook_title(tab) == "Both patches after season 10"
   expect figures(tab, :grip) == ["Gap −34.8", "Yours 44.1", "The other’s 9.2"]
   expect named(tab, :grip) == "Gathering −28.5"
   expect figures(tab, :coat)[0] == "Gap −0.5"
     and sentence(tab, :coat).starts_with("Little difference.")
   tab.type("Compare at", "The latest season")
-  expect title(tab) == "Both patches after season 100"
+  expect notebook_title(tab) == "Both patches after season 100"
 }
 
 test "a patch that parts at season 50 is compared since then, and is the same after a reload" {
@@ -82,11 +80,11 @@ test "a patch that parts now has no gap yet, and then keeps pace as my habits va
   expect tab.count(css(".other .sheet")) == 0
   for swirl in [0, 0, 0, 0, 0, 2, 2, 2, 2, 2] {
     tab.type("How hard to swirl", "{swirl}")
-    tab.click("Keep these habits through season 20")
-    if tab.is_visible("Stop here") { tab.click("Stop here") }
+    expect tab.is_visible("Keep these habits through season 20")
+    skip_season(tab)
   }
 
-  expect title(tab) == "Both patches after season 20"
+  expect notebook_title(tab) == "Both patches after season 20"
   expect figures(tab, :bristles) == ["Gap −26.2", "Yours 69.3", "The other’s 43.1"]
   expect named(tab, :bristles) == "Swirling −17.3"
   expect sentence(tab, :bristles).ends_with("with swirl 10 against your 0 to 2.")
@@ -95,7 +93,7 @@ test "a patch that parts now has no gap yet, and then keeps pace as my habits va
 test "a patch that died out is compared after its last whole season" {
   set_time_limit(120s)
   tab = open_game(seasons: century, other: Plan { parting: 0, habits: ruinous })
-  expect title(tab) == "Both patches after season 2"
+  expect notebook_title(tab) == "Both patches after season 2"
   expect tab.has_text(css(".note"), "The other patch died out in season 3, at the sowing.")
   expect figures(tab, :lateness)[0] == "Gap −28.5" and named(tab, :lateness) == "Timing −27.8"
   expect sentence(tab, :lateness).ends_with("with day 3 against your day 18.")
@@ -108,7 +106,7 @@ test "a patch that died out in its first season has no gap" {
   expect seeds.any(seed => seed.lost_before_heap(deadly) == :blown)
     and seeds.all(seed => seed.lost_before_heap(deadly) is not none)
   tab = open_game(seasons: late, other: Plan { parting: 40, habits: deadly })
-  expect title(tab) == "Both patches after season 40"
+  expect notebook_title(tab) == "Both patches after season 40"
   expect tab.texts(css(".note")) == [
     "The other patch died out in season 41, at the swirling. It never grew apart from yours, so there’s no gap.",
   ]
@@ -119,19 +117,20 @@ test "a picked specimen is compared only while the other patch has one of its ow
   tab = open_game(seasons: century[..25])
   tab.click(css(".pressing:nth-child(2) .sheet"))
   set_up(tab, 0, beating)
-  expect title(tab) == "Both patches after season 25"
+  expect notebook_title(tab) == "Both patches after season 25"
   tab.click(css(".pressing:nth-child(3) .other .sheet"))
   tab.click("Side by side")
-  expect title(tab) == "Both patches after season 20" and tab.count(css(".of-other article")) == 0
+  expect notebook_title(tab) == "Both patches after season 20"
+    and tab.count(css(".of-other article")) == 0
   expect tab.texts(css(".herbarium [aria-pressed=true] .title"))
     == ["Season 20", "Other patch Season 20"]
   set_up(tab, 20, beating)
-  expect title(tab) == "Both patches after season 25"
+  expect notebook_title(tab) == "Both patches after season 25"
   set_up(tab, 0, ruinous)
-  expect title(tab) == "Both patches after season 2"
+  expect notebook_title(tab) == "Both patches after season 2"
   tab.click("Remove it")
   expect tab.texts(css("[role=tab]")) == ["What changed", "Seed ledger"]
-  expect title(tab).starts_with("What changed")
+  expect notebook_title(tab).starts_with("What changed")
 }
 
 fn last_corner(tab: BrowserTab, line: Str) -> Text {
@@ -164,10 +163,11 @@ test "while it catches up, the patches are compared as far as it has got, and dr
   tab = open_game(seasons: century[..50])
   tab.click("Grow another patch")
   wait(50ms)
-  season = helpers.number(title(tab).cut_last(' ').1 else "")
+  season = helpers.number(notebook_title(tab).cut_last(' ').1 else "")
   expect 0 < season < 50 and tab.is_visible("The other patch is still growing…")
   let_it_grow()
-  expect title(tab) == "Both patches after season 50" and tab.count(css(".plants canvas")) == 2
+  expect notebook_title(tab) == "Both patches after season 50"
+    and tab.count(css(".plants canvas")) == 2
 }
 
 test "the specimen that I compare at stays picked as the other patch is grown again" {
@@ -175,7 +175,7 @@ test "the specimen that I compare at stays picked as the other patch is grown ag
   tab = open_game(seasons: century[..25], other: Plan { parting: 0, habits: beating })
   tab.press_in("Compare at", "end")
   set_up(tab, 0, Habits { swirl: 9 })
-  expect title(tab) == "Both patches after season 20" and tab.value("Compare at") == "20"
+  expect notebook_title(tab) == "Both patches after season 20" and tab.value("Compare at") == "20"
 }
 
 test "a finger sets it up and reads it" {
@@ -187,5 +187,5 @@ test "a finger sets it up and reads it" {
   let_it_grow()
   expect named(tab, :grip) == "Gathering −28.5"
   tab.tap(css(".other .sheet"))
-  expect title(tab) == "The other patch: What changed in seasons 1 to 10"
+  expect notebook_title(tab) == "The other patch: What changed in seasons 1 to 10"
 }

@@ -1,5 +1,5 @@
 import test_tabs { BrowserTab, TestColor, css, wait }
-import ./helpers { counts, open_game, take_step }
+import ./helpers { counts, on_stage, open_game, take_step }
 import ./rules/habits { Habits }
 import ./rules/samples { deadly }
 
@@ -7,8 +7,8 @@ with test_tabs
 
 // The color at a place that's given in the stage's own units.
 fn color(tab: BrowserTab, x: F64, y: F64) -> TestColor {
-  scale = tab.bounding_box(css("#stage")).width / 960.0
-  tab.color_at(css("#stage"), x * scale, y * scale)
+  (across, down) = on_stage(tab, x, y)
+  tab.color_at(css("#stage"), across, down)
 }
 
 // How many of twelve places along a line have a color that passes the test.
