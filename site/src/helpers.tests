@@ -53,6 +53,7 @@ pub fn number(text: Str) -> Int { text.replace(",", "").to_int() else panic("not
 pub fn news(tab: BrowserTab) -> Text { tab.texts(css(".news")).join("") }
 pub fn heading(tab: BrowserTab) -> Text { tab.texts(css(".panel h2")).join("") }
 pub fn notebook_title(tab: BrowserTab) -> Text { tab.texts(css(".notebook h2"))[0] }
+pub fn other_status(tab: BrowserTab) -> Text { tab.texts(css(".setup [role=status]")).join("") }
 
 // The rows that the seed ledger is showing.
 pub fn ledger_rows(tab: BrowserTab) -> List<Text> {
