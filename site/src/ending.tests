@@ -1,5 +1,7 @@
 import test_tabs { BrowserTab, css, wait }
-import ./helpers { counts, heading, let_it_grow, open_game, play_season, set_up }
+import ./helpers {
+  counts, heading, let_it_grow, open_game, other_habits, play_season, saved_diary, set_up,
+}
 import ./rules/habits { Habits }
 import ./rules/other { Plan }
 import ./rules/samples { beating, century, farming, foraging, garden_7, ruinous }
@@ -42,6 +44,15 @@ test "a century of beating early leaves a wild grass" {
   wait(3s)
   expect tab.is_visible("Still a wild grass")
   expect tab.is_visible("What changed in seasons 1 to 100")
+}
+
+const unswirled = Habits { day: 18, tool: :cut, swirl: 0, depth: 2 }
+
+test "a century of cutting, with no swirl and a shallow furrow, is a thin living" {
+  set_time_limit(120s)
+  tab = open_game(seasons: List.filled(100, unswirled))
+  expect tab.texts(css(".ending h2")) == ["Tame, but a thin living"]
+  expect tab.texts(css(".ending dd")) == ["58% → 2%", "19 → 12 mg", "5 → 9", "143,584", "0"]
 }
 
 test "after the last season, the keyboard can still move the sun and see what falls" {
@@ -94,6 +105,16 @@ test "the ending invites another patch, and then gives its outcome beside mine" 
   expect outcomes(tab) == mine + ["The other patch", "A fat wild grass", "50 bowls last year"]
   set_up(tab, 0, ruinous)
   expect outcomes(tab) == mine + ["The other patch", "Died out", "in season 3, at the sowing"]
+}
+
+test "the day where the sun is put in the ending goes to the other patch, and not to my seasons" {
+  set_time_limit(120s)
+  tab = open_game(seasons: List.filled(100, unswirled))
+  tab.type("Day of the summer", "30")
+  tab.click("Try another patch beside this one")
+  expect other_habits(tab) == ["day 30", "Cut it", "0 of 10", "2 cm"]
+  expect saved_diary(tab).other == Plan { parting: 0, habits: Habits { ..unswirled, day: 30 } }
+  expect saved_diary(tab).seasons == List.filled(100, unswirled)
 }
 
 test "on a phone, taking up the invitation brings all of its controls into view" {

@@ -130,6 +130,18 @@ test "a second finger is ignored, and a touch that's interrupted changes nothing
   expect tab.value("When to harvest") == "18"
 }
 
+test "circling that's interrupted puts the swirl back, and leaves the seed in the tray" {
+  set_time_limit(120s)
+  tab = open_game(has_touch: true)
+  take_step(tab)
+  finger.go_round(tab, 8, 100ms)
+  expect tab.is_visible("7 of 10")
+  tab.cancel_touch()
+  wait(5s)
+  expect tab.is_visible("5 of 10") and tab.value("How hard to swirl") == "5"
+  expect tab.is_visible("Swirl the tray") and counts(tab)[2] == 0
+}
+
 test "scrolling from the picture while the seasons go by doesn't harvest on the day that was touched" {
   set_time_limit(120s)
   tab = open_game(has_touch: true)

@@ -55,6 +55,11 @@ pub fn heading(tab: BrowserTab) -> Text { tab.texts(css(".panel h2")).join("") }
 pub fn notebook_title(tab: BrowserTab) -> Text { tab.texts(css(".notebook h2"))[0] }
 pub fn other_status(tab: BrowserTab) -> Text { tab.texts(css(".setup [role=status]")).join("") }
 
+// The other patch's day, tool, swirl and depth, as its controls show them.
+pub fn other_habits(tab: BrowserTab) -> List<Text> {
+  tab.texts(css(".setup b, .setup [aria-pressed=true]"))
+}
+
 // The rows that the seed ledger is showing.
 pub fn ledger_rows(tab: BrowserTab) -> List<Text> {
   tab.texts(css(".ledger tbody tr > *")).chunks(9).map(cells => cells.join(" | "))

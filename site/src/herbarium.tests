@@ -60,6 +60,13 @@ test "a label still names luck if no habit shifted anything by a point" {
   expect labels(tab)[10] == "Thicker coats by luck in the scooping"
 }
 
+test "where two reasons pull opposite ways, one habit can be named for both changes" {
+  set_time_limit(120s)
+  tab = open_game(garden: 3, seasons: List.filled(60, Habits { depth: 0 }))
+  expect labels(tab)[4] == "Thicker coats by sowing shallow"
+  expect labels(tab)[6] == "Thinner coats by sowing shallow"
+}
+
 test "of several ways of taking a step, a label names the one that did most of the shift" {
   set_time_limit(120s)
   varied = [(5, 9), (9, 2), (6, 8)].flat_map(((count, swirl)) => List.filled(count, Habits {

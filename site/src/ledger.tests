@@ -49,6 +49,20 @@ test "the newest season comes first, and picking a specimen turns back to what c
   expect tab.is_visible("The wild grass")
 }
 
+fn column(tab: BrowserTab, place: Int) -> List<Int> {
+  tab.texts(css(".ledger tbody tr > :nth-child({place})")).map(number)
+}
+
+test "pressing a heading sorts the seasons by that count, and a second press turns them round" {
+  set_time_limit(120s)
+  tab = open_game(seasons: century[..5])
+  tab.click("Seed ledger")
+  tab.click(css(".ledger th button", text: "Dropped"))
+  expect column(tab, 1) == [2, 5, 3, 1, 4] and column(tab, 4) == [534, 550, 573, 575, 580]
+  tab.click(css(".ledger th button", text: "Dropped"))
+  expect column(tab, 1) == [4, 1, 3, 5, 2]
+}
+
 test "the bar under the picture gives each fate its share of the seeds" {
   set_time_limit(120s)
   tab = open_game()

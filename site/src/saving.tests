@@ -1,7 +1,7 @@
 import test_tabs { BrowserTab, css, wait }
 import ./helpers {
-  counts, heading, ledger_rows, open_game, open_page, other_status, play_season, saved_diary,
-  saved_seasons, set_up, skip_season, store_diary, take_step,
+  counts, heading, ledger_rows, open_game, open_page, other_habits, other_status, play_season,
+  saved_diary, saved_seasons, set_up, skip_season, store_diary, take_step,
 }
 import ./rules/habits { Habits }
 import ./rules/other { Plan }
@@ -51,8 +51,7 @@ test "the other patch lasts through a reload, even on a first visit, until it's 
   set_up(tab, 0, Habits { day: 9, tool: :beat, swirl: 2, depth: 7 })
   tab.reload()
   expect counts(tab) == wild and tab.value("When to harvest") == "18"
-  expect tab.texts(css(".setup b, .setup [aria-pressed=true]"))
-    == ["day 9", "Beat it", "2 of 10", "7 cm"]
+  expect other_habits(tab) == ["day 9", "Beat it", "2 of 10", "7 cm"]
   tab.click("Remove it")
   tab.reload()
   expect counts(tab) == wild and tab.is_visible("Grow another patch")
@@ -87,6 +86,29 @@ test "changing the other patch doesn't lose a season that couldn't be saved" {
   tab.set_storage_full(false)
   tab.click("Cut it")
   expect saved_diary(tab).seasons == century[..2]
+}
+
+test "a save that another tab removes gives a wild patch, and doesn't come back" {
+  set_time_limit(120s)
+  tab = open_game(seasons: century[..2])
+  play_season(tab)
+  tab.store(:local, "garden", none)
+  expect heading(tab) == "Season 1 of 100"
+  tab.reload()
+  expect heading(tab) == "Season 1 of 100"
+  play_season(tab)
+  expect saved_seasons(tab) == century[..1]
+}
+
+test "a save that's spoiled gives a wild patch too, and its text is kept" {
+  set_time_limit(120s)
+  tab = open_game(seasons: century[..2])
+  play_season(tab)
+  tab.store(:local, "garden", "spoiled", is_heard: each(true, false))
+  tab.reload()
+  expect heading(tab) == "Season 1 of 100"
+  play_season(tab)
+  expect saved_seasons(tab) == century[..1] and tab.stored(:local, "garden.unread") == "spoiled"
 }
 
 test "changing the other patch doesn't lose the garden to a save that was quietly cleared or spoiled" {

@@ -72,6 +72,15 @@ test "a patch that parts at season 50 is compared since then, and is the same af
   expect tab.texts(css(".herbarium, .notebook")) == shown and tab.count(css(".other .sheet")) == 5
 }
 
+test "both settings are given if the step can favor the trait, though neither of them does" {
+  set_time_limit(120s)
+  tab = open_game(seasons: List.filled(100, Habits { swirl: 0, depth: 3 }))
+  set_up(tab, 0, Habits { swirl: 0, depth: 8 })
+  expect figures(tab, :bristles)[0] == "Gap +19.3"
+  expect sentence(tab, :bristles)
+    == "Longer bristles in the other patch. Sowing has the largest part, with 8 cm against your 3 cm."
+}
+
 test "a patch that parts now has no gap yet, and then keeps pace as my habits vary" {
   set_time_limit(120s)
   tab = open_game(seasons: century[..10])
