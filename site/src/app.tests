@@ -1,5 +1,5 @@
-import test_tabs { css, wait }
-import ./helpers { counts, heading, news, open_game, take_step }
+import test_tabs { BrowserTab, css, wait }
+import ./helpers { counts, heading, news, open_game, other_habits, saved_diary, take_step }
 import ./rules/habits { Habits }
 import ./rules/other { Plan }
 import ./rules/samples { beating, deadly }
@@ -63,19 +63,41 @@ test "the page fits a phone, with the picture and the main button on its first s
   expect not tab.overflows_horizontally(css("html"))
 }
 
-test "clicking about at random breaks nothing" {
+// The page shows the garden and the plan that are in local storage. A test's step ends only once
+// any save that it began is over.
+fn expect_shows_save(tab: BrowserTab) {
+  diary = saved_diary(tab)
+  expect heading(tab) == "Season {diary.seasons.size + 1} of 100"
+  expect counts(tab)[0] == diary.replay().plants.size * 14
+  expect tab.is_visible("Remove it") == (diary.other is not none)
+  plan = diary.other else return
+  Habits { day, tool, swirl, depth } = copy plan.habits
+  expect tab.value("Parts from yours at") == "{plan.parting}"
+  expect other_habits(tab) == [
+    "day {day}",
+    if tool == :beat { "Beat it" } else { "Cut it" },
+    "{swirl} of 10",
+    "{depth} cm",
+  ]
+}
+
+fn click_about(tab: BrowserTab) {
+  for _ in 0..60 {
+    tab.run_random_steps(1)
+    expect counts(tab)[1..].sum() == counts(tab)[0]
+    expect_shows_save(tab)
+  }
+}
+
+test "clicking about at random breaks nothing, and leaves nothing unsaved" {
   set_time_limit(180s)
-  tab = open_game(seasons: List.filled(8, Habits {}))
-  tab.run_random_steps(60)
-  expect counts(tab)[1..].sum() == counts(tab)[0]
+  click_about(open_game(seasons: List.filled(8, Habits {})))
 }
 
 test "nor does it with another patch, whether that lives or dies" {
   set_time_limit(180s)
-  habits = each(beating, deadly)
-  tab = open_game(seasons: List.filled(18, Habits {}), other: Plan { parting: 10, habits })
-  tab.run_random_steps(60)
-  expect counts(tab)[1..].sum() == counts(tab)[0]
+  plan = Plan { parting: 10, habits: each(beating, deadly) }
+  click_about(open_game(seasons: List.filled(18, Habits {}), other: plan))
 }
 
 test "from swirl 7 up, the advice is that supper is as clean as it can be" {
