@@ -7,7 +7,7 @@ import ./panel { Panel }
 import ./play
 import ./rules/diary { Diary }
 import ./rules/game
-import ./saving
+import ./saving { shared_save }
 import ./setup { OtherSetup }
 import ./stage
 
@@ -20,9 +20,10 @@ claim before play.start_over(given_up) {
     or (agrees_to_lose(given_up) returned true and dialog.confirm returned true)
 }
 
-// The save is written in one place, and only once other tabs' saves have been taken up.
-claim never uses Storage.set except [play.save]
-claim before saving.write(_) { play.look_for_saves returned _ }
+// The save is written in one place, and only once other tabs' saves have been merged.
+// `in_turn` is listed only because taking the browser's lock counts as a use of storage.
+claim never uses Storage.set except [saving.write, saving.in_turn]
+claim before saving.write(_) { shared_save.merge_every_save returned _ }
 
 fn agrees_to_lose(patch: Diary) -> Bool {
   seasons = patch.seasons.size.with_noun("season", "seasons")
@@ -41,10 +42,10 @@ action offer_new_patch() {
   // Another tab can change the garden while the question is open, and then it's asked again.
   loop {
     play.stop_repeating()
-    patch = play.current_diary()
+    patch = play.diary_without_plan()
     if not patch.seasons.is_empty() and not await agrees_to_lose(patch) { return }
-    await play.look_for_saves()
-    if patch == play.current_diary() { return play.start_over(patch) }
+    await play.shared.merge_every_save()
+    if patch == play.diary_without_plan() { return play.start_over(patch) }
   }
 }
 

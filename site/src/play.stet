@@ -1,5 +1,4 @@
-// The game's state, and everything that changes it.
-import storage
+// Holds the game, and times its steps. Whatever changes the diary ends by asking for a save.
 import ./hand
 import ./rules/diary { Diary }
 import ./rules/game { Game }
@@ -9,12 +8,7 @@ import ./rules/harvest
 import ./rules/other { Plan }
 import ./saving
 
-live other_tabs = storage.watch(saving.key, on.outside_change: follow_save())
-
-// The save as this tab last read it or managed to write it.
-var known = saving.local()
-
-var game = saved_game(@known)
+var game = saved_game(saving.known)
 
 // How much of the scene's step has played out, from 0 to 1.
 pub var progress = 0.0
@@ -33,17 +27,21 @@ pub live outcomes = @game.outcomes()
 pub live season = @garden.records.size + 1
 pub live is_bare = @scene == :spring and harvest.count_of(@outcomes, :sprouted) == 0
 
-live may_be_unsaved = save.running or saving.has_failed
+pub live shared = saving.shared_save(diary_with_plan, on.merge: follow_save(value))
 
 // Each season that's recorded has been saved, or is being, unless the browser refused.
-tested claim if not @garden.records.is_empty() and not @may_be_unsaved {
-  @known is some(diary) and diary.begins_with(Diary.of(@garden))
+// A claim can't read local storage, so app.tests checks what's really there.
+tested claim if not @garden.records.is_empty() and not @shared.is_unsaved {
+  saving.known is some(diary) and diary.begins_with(Diary.of(@garden))
 }
 
 // So has the plan for any other patch.
-tested claim if @other_patch is some(patch) and not @may_be_unsaved { @known?.other == patch.plan }
+tested claim if @other_patch is some(patch) and not @shared.is_unsaved {
+  saving.known?.other == patch.plan
+}
 
-pub fn current_diary() -> Diary { Diary.of(@game.garden) }
+pub fn diary_without_plan() -> Diary { Diary.of(@game.garden) }
+fn diary_with_plan() -> Diary { Diary.of(@garden, other: @other_patch?.plan) }
 
 pub fn choose(wanted: Habits) { @game.choose(wanted) }
 
@@ -60,26 +58,8 @@ pub fn proceed() {
 pub fn prefers_stillness() -> Bool { Window.matches_media("(prefers-reduced-motion: reduce)") }
 
 fn next_scene() {
-  if @game.next_scene() { save() }
+  if @game.next_scene() { @shared.save() }
   @progress = 0.0
-}
-
-fn diary_to_save() -> Diary { Diary.of(@garden, other: @other_patch?.plan) }
-
-action save() {
-  queue if running
-
-  // An earlier call may have saved this change along with its own.
-  if diary_to_save() == @known and not saving.has_failed { return }
-  await saving.in_turn(() => await save_in_turn())
-}
-
-fn save_in_turn() {
-  await look_for_saves()
-  diary = diary_to_save()
-  if not saving.write(diary) { return }
-  @known = diary
-  await saving.write_copy(diary)
 }
 
 fn wild_garden() -> Garden { Garden(u32(Random.below(1_000_000_000))) }
@@ -90,33 +70,12 @@ fn saved_game(diary: Diary?, grown: Garden? = none) -> Game {
   loaded
 }
 
-// Takes up what other tabs have saved. If they have changed only the other patch, the season that's
-// under way here goes on.
-fn catch_up() {
-  found = saving.newest() else return
-  mine = diary_to_save()
-  merged = mine.merged(@known, found)
-  @known = found
-  if merged.has_seasons_of(mine) {
-    @game.plan_other(merged.other)
+// If other tabs have changed only the other patch, the season that's under way here goes on.
+fn follow_save(merged: Diary?) {
+  if merged is some(diary) and diary.has_seasons_of(diary_without_plan()) {
+    @game.plan_other(diary.other)
   } else {
     take_up(saved_game(merged, grown: @garden))
-  }
-}
-
-// This also finds the saves that this tab has been too busy to hear of.
-pub fn look_for_saves() {
-  await saving.look()
-  catch_up()
-}
-
-fn follow_save() {
-  catch_up()
-
-  // The save has been cleared or spoiled.
-  if @known is not none and saving.newest() is none and not @may_be_unsaved {
-    @known = none
-    take_up(saved_game(none))
   }
 }
 
@@ -130,7 +89,7 @@ pub fn start_over(given_up: Diary) {
   proved require given_up == Diary.of(@game.garden)
 
   take_up(Game(wild_garden()))
-  save()
+  @shared.save()
 }
 
 const step_milliseconds = 3600.0
@@ -161,7 +120,7 @@ pub fn stop_repeating() { @is_repeating = false }
 fn repeat_season() {
   pressing = @garden.next_pressing()
   has_come_up = @game.finish_season()
-  if has_come_up { save() }
+  if has_come_up { @shared.save() }
   @progress = 0.0
   if not has_come_up or @garden.records.size == pressing { stop_repeating() }
 }
@@ -178,9 +137,10 @@ task repeat_seasons {
 
 // Sets up, changes or removes the other patch.
 pub fn plan_other(wanted: Plan?) {
-  catch_up()
+  // The save merges too, but after the change, which another tab's new patch would then discard.
+  @shared.merge_heard_saves()
   @game.plan_other(wanted)
-  save()
+  @shared.save()
 }
 
 const seasons_at_a_time = 3

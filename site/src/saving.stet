@@ -1,4 +1,4 @@
-// Reads and writes the save, which all the tabs share.
+// Keeps this tab's diary in step with the save, which all the tabs share.
 //
 // The save is in local storage, of which a busy tab's view can be many saves out of date. A stored
 // file is never out of date, but has to be waited for. So each save is copied to one, and both get
@@ -8,7 +8,7 @@ import json { Json }
 import storage
 import ./rules/diary { Diary }
 
-pub const key = "garden"
+const key = "garden"
 const stamp_key = "garden.stamp"
 const copy_key = "garden.copy"
 
@@ -16,32 +16,83 @@ const copy_key = "garden.copy"
 data Stamped { stamp: Int, diary: Diary }
 Stamped is Json
 
-// After a refused save the slot keeps that value, whatever other tabs save, so it isn't read.
-live slot = storage.slot<Diary?>(key, none)
-
-pub live has_failed = @slot.has_failed
-
 // This tab's local storage has heard of every save up to this stamp. It's up to date as the page
 // opens, so a copy from before then never brings back a save that has been cleared or replaced.
 var heard_until = Clock.now().ms()
 
 var last_copy: Stamped? = none
 
-// This is none if nothing that can be read is saved.
-pub fn local() -> Diary? { json.try_decode<Diary>(try Storage.get(:local, key)) }
+// The save as this tab last read it or managed to write it.
+pub var known = stored_diary()
 
-// The newest save as of the last `look`, or one since.
-pub fn newest() -> Diary? {
+// After a refused save the slot keeps that value, whatever other tabs save, so it isn't read.
+live slot = storage.slot<Diary?>(key, none)
+
+// `mine` gives this tab's diary, and its owner calls `save` after each change to that. `on.merge`
+// gives the diary that the tab is to have instead, or none if the save has been cleared or spoiled.
+pub helper shared_save(mine: fn() -> Diary, on.merge: Diary?) {
+  live other_tabs = storage.watch(key, on.outside_change: follow_other_tab())
+
+  pub live is_unsaved = save.running or @slot.has_failed
+
+  pub action save() {
+    queue if running
+
+    // An earlier call may have saved this change along with its own.
+    if mine() == @known and not @slot.has_failed { return }
+    await in_turn(() => {
+      await merge_every_save()
+      await write(mine())
+    })
+  }
+
+  // Call this before a step that could lose other tabs' seasons. It misses no finished save.
+  pub fn merge_every_save() {
+    await read_copy()
+    merge_heard_saves()
+  }
+
+  // Call this where there's no time to wait. In a busy tab, it may miss the latest saves.
+  pub fn merge_heard_saves() {
+    found = newest_heard() else return
+    merged = mine().merged(@known, found)
+    @known = found
+    on.merge(merged)
+  }
+
+  fn follow_other_tab() {
+    merge_heard_saves()
+    if @known is not none and newest_heard() is none and not @is_unsaved {
+      @known = none
+      on.merge(none)
+    }
+  }
+}
+
+// Runs `work` while no other tab is saving. A page that isn't served securely has no locks.
+fn in_turn(work: fn()) {
+  if not window.is_secure_context { return await work() }
+  _ = await navigator.locks.request(key, _ => await work()) catch _ { await work() }
+}
+
+// This is none if nothing that can be read is in local storage.
+fn stored_diary() -> Diary? { json.try_decode<Diary>(try Storage.get(:local, key)) }
+
+// The newer of local storage's save and the last copy that was read.
+fn newest_heard() -> Diary? {
   if Storage.get(:local, stamp_key)?.to_int() is some(stamp) {
     @heard_until = max(@heard_until, stamp)
   }
 
-  if @last_copy is some(copied) and copied.stamp > @heard_until { copied.diary } else { local() }
+  if @last_copy is some(copied) and copied.stamp > @heard_until {
+    copied.diary
+  } else {
+    stored_diary()
+  }
 }
 
-// Learns of every save that has been finished so far. If the browser keeps no files for the page,
-// there's only local storage to go by.
-pub fn look() {
+// If the browser keeps no files for the page, there's only local storage to go by.
+fn read_copy() {
   :found(file) = await Storage.get_file(copy_key) else return
   text = await Files.read_text(file) else return
   copied = json.try_decode<Stamped>(text) else return
@@ -49,20 +100,11 @@ pub fn look() {
   @last_copy = copied
 }
 
-// Runs `work` while no other tab is saving. A page that isn't served securely has no locks.
-pub fn in_turn(work: fn()) {
-  if not window.is_secure_context { return await work() }
-  _ = await navigator.locks.request(key, _ => await work()) catch _ { await work() }
-}
-
-// Returns false if the browser refused.
-pub fn write(diary: Diary) -> Bool {
+// Writes the save and then, unless the browser refused it, the copy that tells busy tabs.
+fn write(diary: Diary) {
   @slot.set(copy diary)
-  not @slot.has_failed
-}
-
-// Tells busy tabs of the save that has just been written.
-pub fn write_copy(diary: Diary) {
+  if @slot.has_failed { return }
+  @known = diary
   stamp = max(Clock.now().ms(), max(@heard_until, @last_copy?.stamp else 0) + 1)
   @heard_until = stamp
   _ = Storage.set(:local, stamp_key, "{stamp}")
