@@ -1,5 +1,5 @@
 // What takes the panel's place after the hundredth season.
-import ./panel { DaySlider }
+import ./controls { Slider }
 import ./play
 import ./reading { Whose }
 import ./rules/garden { Garden, season_count }
@@ -47,7 +47,15 @@ pub view Ending(on.restart) {
       <Figure label="Parents you chose">"0"</Figure>
     </dl>
     <BothEndings/>
-    <div><DaySlider label="Day of the summer"/></div>
+    <div>
+      <Slider
+        id="day"
+        label="Day of the summer"
+        dial={:day}
+        habits={play.habits}
+        on.choose={play.choose(value)}
+      />
+    </div>
     <button class="primary" on.click={on.restart()}>"Try other habits on a new patch"</button>
   </section>
 }

@@ -18,12 +18,8 @@ progress { flex: 1; min-width: 0; height: 6px }
   transition: background-color 0.3s;
 }
 .habit.current { background: #f5e6c0; box-shadow: inset 0 0 0 1px #e3c98c }
-.caption { display: flex; align-items: baseline; justify-content: space-between; margin: 0 }
-.caption label { font-size: 1rem; font-weight: 400 }
-.habit:disabled p { color: var(--faint-ink) }
-input { width: 100% }
-.segmented { display: flex; width: 100%; margin-top: 4px; background: rgb(120 85 30 / 0.12) }
-.segmented button { flex: 1 }
+.habit:disabled :global(.caption) { color: var(--faint-ink) }
+.habit :global(.segmented) { margin-top: 4px; background: rgb(120 85 30 / 0.12) }
 
 .panel > button { font-size: 1rem }
 .panel > .primary { min-height: 44px; margin-top: 4px; font-size: 1.1rem }
@@ -31,5 +27,5 @@ input { width: 100% }
 /* The panel may be taller than a low screen, so the button that goes on stays in sight. */
 @media (max-height: 690px) and (aspect-ratio > 7 / 5) {
   .panel > .primary:enabled { position: sticky; bottom: 6px; z-index: 1 }
-  .habit :is(input, button) { scroll-margin-bottom: 60px }
+  .habit :global(:is(input, button)) { scroll-margin-bottom: 60px }
 }

@@ -1,7 +1,8 @@
 // The panel beside the picture: what's happening, the four habits, and the button to go on.
+import ./controls { Slider, ToolSwitch }
 import ./play
 import ./rules/garden { season_count }
-import ./rules/habits { Habits, Tool, deepest, first_day, hardest_swirl, last_day }
+import ./rules/habits { Dial }
 import ./rules/scene { Scene }
 import ./story
 
@@ -22,9 +23,18 @@ pub view Panel() {
         {story.news(play.scene, play.habits, play.outcomes)}
       }
     </p>
-    <HarvestHabits/>
-    <SwirlHabit/>
-    <DepthHabit/>
+    <Habit scene={:field}>
+      <HabitSlider id="day" label="When to harvest" dial={:day}/>
+      <ToolSwitch
+        aria-label="How to gather"
+        beat="Beat with a stick"
+        cut="Cut with a sickle"
+        habits={play.habits}
+        on.choose={play.choose(value)}
+      />
+    </Habit>
+    <Habit scene={:tray}><HabitSlider id="swirl" label="How hard to swirl" dial={:swirl}/></Habit>
+    <Habit scene={:soil}><HabitSlider id="depth" label="How deep to sow" dial={:depth}/></Habit>
     <button class="primary" id="proceed" disabled={play.is_repeating} on.click={play.proceed()}>
       {next_move()}
     </button>
@@ -64,62 +74,6 @@ view Habit(scene: Scene, children: view()) {
   </fieldset>
 }
 
-view HarvestHabits() {
-  <Habit scene={:field}>
-    <DaySlider label="When to harvest"/>
-    <div class="segmented" role="group" aria-label="How to gather">
-      for tool in Tool.all {
-        <button
-          aria-pressed={play.habits.tool == tool}
-          on.click={play.choose(Habits { ..play.habits, tool })}
-        >
-          if tool == :beat { "Beat with a stick" } else { "Cut with a sickle" }
-        </button>
-      }
-    </div>
-  </Habit>
-}
-
-pub view DaySlider(label: Str) {
-  <p class="caption"><label for="day">{label}</label> <b>"day {play.habits.day}"</b></p>
-  <input
-    id="day"
-    type="range"
-    min={first_day}
-    max={last_day}
-    value={play.habits.day}
-    on.input={play.choose(Habits { ..play.habits, day: value })}
-  />
-}
-
-view SwirlHabit() {
-  <Habit scene={:tray}>
-    <p class="caption">
-      <label for="swirl">"How hard to swirl"</label> <b>"{play.habits.swirl} of {hardest_swirl}"</b>
-    </p>
-    <input
-      id="swirl"
-      type="range"
-      min="0"
-      max={hardest_swirl}
-      value={play.habits.swirl}
-      on.input={play.choose(Habits { ..play.habits, swirl: value })}
-    />
-  </Habit>
-}
-
-view DepthHabit() {
-  <Habit scene={:soil}>
-    <p class="caption">
-      <label for="depth">"How deep to sow"</label> <b>"{play.habits.depth} cm"</b>
-    </p>
-    <input
-      id="depth"
-      type="range"
-      min="0"
-      max={deepest}
-      value={play.habits.depth}
-      on.input={play.choose(Habits { ..play.habits, depth: value })}
-    />
-  </Habit>
+view HabitSlider(id: HtmlName, label: Str, dial: Dial) {
+  <Slider id={id} label={label} dial={dial} habits={play.habits} on.choose={play.choose(value)}/>
 }

@@ -11,11 +11,9 @@ h2 { margin: 0; color: var(--other-ink); font-size: 1.2rem; white-space: nowrap 
 
 .controls { display: grid; grid-template-columns: repeat(auto-fit, minmax(140px, 1fr)); gap: 8px 24px }
 .controls > div { display: grid; grid-template-rows: auto 1fr; align-items: center; gap: 2px; min-width: 0 }
-.caption { display: flex; align-items: baseline; justify-content: space-between; margin: 0; white-space: nowrap }
-.caption label { font-size: 1rem; font-weight: 400 }
-input, select { width: 100% }
-.segmented { display: flex; width: 100%; background: rgb(31 95 115 / 0.12) }
-.segmented button { flex: 1 }
+.controls :global(.caption) { white-space: nowrap }
+.controls :global(.segmented) { background: rgb(31 95 115 / 0.12) }
+select { width: 100% }
 
 /* The status has room for two lines, so that the controls stay put as its length changes. */
 @media (max-width: 800px) {

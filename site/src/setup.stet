@@ -1,9 +1,10 @@
 // Sets up the other patch, and says how it's doing. It's above all that it changes, so that a
 // slider stays under the hand while the patch is grown again.
+import ./controls { Caption, Slider, ToolSwitch }
 import ./herbarium { sheet_title }
 import ./play
 import ./rules/garden { seasons_per_pressing }
-import ./rules/habits { Habits, Tool, deepest, first_day, hardest_swirl, last_day }
+import ./rules/habits { Dial, Habits }
 import ./rules/other { Parting, Plan }
 import ./words
 
@@ -12,6 +13,8 @@ pub fn begin() {
   Window.focus("other-parting")
   Window.scroll_into_view("other-setup")
 }
+
+fn choose(plan: Plan, habits: Habits) { play.plan_other(Plan { ..plan, habits }) }
 
 fn remove() {
   play.plan_other(none)
@@ -52,11 +55,9 @@ pub view OtherSetup() {
 }
 
 view Controls(plan: Plan) {
-  fn choose(habits: Habits) { play.plan_other(Plan { ..plan, habits }) }
-
   <div class="controls">
     <div>
-      <p class="caption"><label for="other-parting">"Parts from yours at"</label></p>
+      <Caption><label for="other-parting">"Parts from yours at"</label></Caption>
       <select
         id="other-parting"
         value={plan.parting}
@@ -69,57 +70,30 @@ view Controls(plan: Plan) {
         }
       </select>
     </div>
+    <HabitSlider label="Its harvest day" dial={:day} plan={plan}/>
     <div>
-      <p class="caption">
-        <label for="other-day">"Its harvest day"</label> <b>"day {plan.habits.day}"</b>
-      </p>
-      <input
-        id="other-day"
-        type="range"
-        min={first_day}
-        max={last_day}
-        value={plan.habits.day}
-        on.input={choose(Habits { ..plan.habits, day: value })}
+      <Caption id="other-tool">"How it’s gathered"</Caption>
+      <ToolSwitch
+        aria-labelledby="other-tool"
+        beat="Beat it"
+        cut="Cut it"
+        habits={plan.habits}
+        on.choose={choose(plan, value)}
       />
     </div>
-    <div>
-      <p class="caption" id="other-tool">"How it’s gathered"</p>
-      <div class="segmented" role="group" aria-labelledby="other-tool">
-        for tool in Tool.all {
-          <button
-            aria-pressed={plan.habits.tool == tool}
-            on.click={choose(Habits { ..plan.habits, tool })}
-          >
-            if tool == :beat { "Beat it" } else { "Cut it" }
-          </button>
-        }
-      </div>
-    </div>
-    <div>
-      <p class="caption">
-        <label for="other-swirl">"Its swirl"</label> <b>"{plan.habits.swirl} of {hardest_swirl}"</b>
-      </p>
-      <input
-        id="other-swirl"
-        type="range"
-        min="0"
-        max={hardest_swirl}
-        value={plan.habits.swirl}
-        on.input={choose(Habits { ..plan.habits, swirl: value })}
-      />
-    </div>
-    <div>
-      <p class="caption">
-        <label for="other-depth">"Its depth"</label> <b>"{plan.habits.depth} cm"</b>
-      </p>
-      <input
-        id="other-depth"
-        type="range"
-        min="0"
-        max={deepest}
-        value={plan.habits.depth}
-        on.input={choose(Habits { ..plan.habits, depth: value })}
-      />
-    </div>
+    <HabitSlider label="Its swirl" dial={:swirl} plan={plan}/>
+    <HabitSlider label="Its depth" dial={:depth} plan={plan}/>
+  </div>
+}
+
+view HabitSlider(label: Str, dial: Dial, plan: Plan) {
+  <div>
+    <Slider
+      id="other-{dial.name}"
+      label={label}
+      dial={dial}
+      habits={plan.habits}
+      on.choose={choose(plan, value)}
+    />
   </div>
 }
