@@ -4,7 +4,16 @@ import ./art/paint { Point, at }
 import ./art/soil
 import ./play
 import ./rules/circling { Circling }
-import ./rules/habits { Habits }
+import ./rules/habits { Dial, Habits }
+import ./rules/scene { Scene }
+
+// The habit that a drag sets in each scene.
+table dial_in(scene: Scene) -> Dial? {
+  :field  => :day
+  :tray   => :swirl
+  :soil   => :depth
+  :spring => none
+}
 
 // A drag belongs to the pointer that began it.
 data Drag {
@@ -59,21 +68,25 @@ pub fn move(event: PointerEvent) {
   var held = copy @drag else return
   if held.pointer != event.id { return }
   point = point_of(event)
-  match play.scene {
-    :field => play.choose(Habits { ..play.habits, day: land.day_at(point.x) })
-    :tray => circle(edit held, point, event.time_stamp)
-    :soil => play.choose(Habits { ..play.habits, depth: soil.depth_at(point.y) })
-    :spring => {}
+  if dial_in(play.scene) is some(dial) {
+    asked: Int? = match dial {
+      :day => land.day_at(point.x)
+      :swirl => circle(edit held, point, event.time_stamp)
+      :depth => soil.depth_at(point.y)
+    }
+
+    if asked is some(setting) { play.choose(play.habits.having(dial, setting)) }
   }
 
   @drag = Drag { ..held, last: point, last_time: event.time_stamp }
 }
 
-fn circle(edit held: Drag, point: Point, time: F64) {
+// Returns the swirl's strength, once the hand has circled enough to give one.
+fn circle(edit held: Drag, point: Point, time: F64) -> Int? {
   moved = point - held.last
   held.circling.move(moved.x, moved.y, (time - held.last_time) / 1000.0)
   @tray_spin += moved.x.hypot(moved.y) / 260.0
-  if held.circling.strength is some(swirl) { play.choose(Habits { ..play.habits, swirl }) }
+  held.circling.strength
 }
 
 // Letting go of a tray that has been circled finishes the swirl.
@@ -89,11 +102,6 @@ pub fn cancel(event: PointerEvent) {
   held = @drag else return
   if held.pointer != event.id { return }
   @drag = none
-  before = held.habits_before
-  match play.scene {
-    :field => play.choose(Habits { ..play.habits, day: before.day })
-    :tray => play.choose(Habits { ..play.habits, swirl: before.swirl })
-    :soil => play.choose(Habits { ..play.habits, depth: before.depth })
-    :spring => {}
-  }
+  dial = dial_in(play.scene) else return
+  play.choose(play.habits.having(dial, held.habits_before.setting(dial)))
 }
