@@ -48,17 +48,42 @@ main { max-width: 1320px; margin: 0 auto; padding: 12px 24px 48px }
 
 .view { display: flex; flex-direction: column; border-right: 1px solid var(--rule) }
 
+/* Up to the picture's own width, the margins and the panel give it all the room that they can. */
 @media (max-width: 960px) {
   main { padding: 8px 10px 32px }
   .garden { grid-template-columns: minmax(0, 1fr) 310px }
 }
 
-/* On a narrow screen the controls come straight after the picture, so both can be seen at once.
-   But not if it's held sideways, or the picture would fill it and take every swipe. */
+/* A screen is sideways if it's wider than 7 by 5, and every rule that depends on that is in the next
+   three blocks. On such a screen, a picture of full width would leave only about a quarter of the
+   height, or less, and so would take the swipes that are meant to scroll. */
+
+/* On a narrow screen that's upright, the controls come straight after the picture, so both can be
+   seen at once. On a sideways one they stay beside it. */
 @media (max-width: 960px) and (max-aspect-ratio: 7 / 5) {
   .garden { grid-template-columns: minmax(0, 1fr) }
   .view { display: contents }
   .view > :last-child { order: 1; border-top: 1px solid var(--rule) }
+}
+
+/* The picture is at most about 600px wide: on a phone, or beside the panel on a narrow screen. */
+@media (max-width: 600px), (max-width: 960px) and (aspect-ratio > 7 / 5) {
+  .picture .hint { right: 6px; bottom: 6px; padding: 1px 10px; font-size: 0.8rem }
+  .count dl { grid-template-columns: repeat(3, 1fr) }
+}
+
+@media (aspect-ratio > 7 / 5) {
+  /* The panel leaves the picture under 290px, which is too little for three counts in a row. */
+  @media (max-width: 620px) {
+    .count dl { grid-template-columns: repeat(2, 1fr) }
+  }
+
+  /* The title and the panel need 550px or more, and on a screen that's not much higher the button
+     that goes on could be out of sight. So it sticks, and a focused control scrolls clear of it. */
+  @media (max-height: 690px) {
+    .panel > .primary:enabled { position: sticky; bottom: 6px; z-index: 1 }
+    .habit :is(input, button) { scroll-margin-bottom: 60px }
+  }
 }
 
 @media (max-width: 600px) {

@@ -23,10 +23,7 @@ dl div[class] dt::before { content: ""; display: inline-block; width: 9px; heigh
   dl div { flex-direction: column; gap: 0 }
 }
 
-@media (max-width: 600px), (960px < width <= 1100px), (max-width: 960px) and (aspect-ratio > 7 / 5) {
+/* Six counts don't fit in a row under a picture this narrow. style.css has the smaller screens. */
+@media (960px < width <= 1100px) {
   dl { grid-template-columns: repeat(3, 1fr) }
-}
-
-@media (max-width: 620px) and (aspect-ratio > 7 / 5) {
-  dl { grid-template-columns: repeat(2, 1fr) }
 }

@@ -23,9 +23,3 @@ progress { flex: 1; min-width: 0; height: 6px }
 
 .panel > button { font-size: 1rem }
 .panel > .primary { min-height: 44px; margin-top: 4px; font-size: 1.1rem }
-
-/* The panel may be taller than a low screen, so the button that goes on stays in sight. */
-@media (max-height: 690px) and (aspect-ratio > 7 / 5) {
-  .panel > .primary:enabled { position: sticky; bottom: 6px; z-index: 1 }
-  .habit :global(:is(input, button)) { scroll-margin-bottom: 60px }
-}

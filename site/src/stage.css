@@ -18,7 +18,3 @@ canvas { display: block; width: 100%; aspect-ratio: 960 / 500 }
   font-style: italic;
   pointer-events: none;
 }
-
-@media (max-width: 600px), (max-width: 960px) and (aspect-ratio > 7 / 5) {
-  .hint { right: 6px; bottom: 6px; padding: 1px 10px; font-size: 0.8rem }
-}
