@@ -4,10 +4,11 @@ import ./cards { Bars, Cards, Chart, Finding, Pair, Plant, PlantsCard, Trail, Tr
 import ./herbarium { sheet_title }
 import ./reading
 import ./rules/balance { change_between }
-import ./rules/cause { cause_of, total_shift }
+import ./rules/cause { cause_of }
 import ./rules/genes { Trait }
 import ./rules/record { Record }
 import ./rules/seed { Step }
+import ./rules/shifts { total_shift }
 import ./words
 
 live seasons: List<Record> = reading.garden.records[reading.from..reading.to]

@@ -1,8 +1,9 @@
 // Puts a change and its cause into words.
-import ./rules/cause { Cause, Manner }
+import ./rules/cause { Cause }
 import ./rules/gap { Gap }
 import ./rules/genes { Trait }
 import ./rules/habits { Habits, Tool }
+import ./rules/manner { Manner }
 import ./rules/other { OtherPatch }
 import ./rules/reason { Reason }
 import ./rules/record { point }

@@ -3,6 +3,7 @@ import ./rules/habits { Habits }
 import ./rules/harvest
 import ./rules/record { Record }
 import ./rules/samples { pair_for }
+import ./rules/shifts { most_changed, total_change }
 
 fn label(trait: Trait, change: Int, manner: Manner, shift: Int, reason: Reason?) -> Text {
   "{what_changed(trait, change)} {by_what(change, Cause { manner, shift, reason })}"
@@ -37,8 +38,8 @@ test "points are rounded to a tenth, and a shift too small to show has no sign" 
 fn card_for(reason: Reason) -> (Text, Text) {
   (habits, kept, lost) = pair_for(reason)
   records = [Record.of(habits, harvest.handle([kept, lost], habits))]
-  trait = cause.most_changed(records)
-  (change, strongest) = (cause.total_change(records, trait), cause.cause_of(records, trait))
+  trait = most_changed(records)
+  (change, strongest) = (total_change(records, trait), cause.cause_of(records, trait))
   (
     "{trait_name(trait)}: {what_changed(trait, change)} {by_what(change, strongest)}",
     explain(change, strongest),

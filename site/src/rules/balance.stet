@@ -1,9 +1,9 @@
 // Proves that the books balance: the steps' shifts add up to just the difference between the plants
 // before and the plants after. So no part of a change goes unexplained.
-import ./cause { total_change }
 import ./garden { Garden, is_multiplied }
 import ./genes { Trait }
 import ./record { Record, Tally }
+import ./shifts { level, moved, total_change }
 
 pub fn change_between(garden: Garden, from: Int, to: Int, trait: Trait) -> Int {
   require 0 <= from <= to <= garden.records.size
@@ -11,16 +11,6 @@ pub fn change_between(garden: Garden, from: Int, to: Int, trait: Trait) -> Int {
 
   proof seasons_join(garden, from, to, trait)
   total_change(garden.records[from..to], trait)
-}
-
-// The share of the trait's eight genes that are on, in thousandths of a percent.
-pub spec fn level(tally: Tally, trait: Trait) -> Int { tally.score(trait) * 12_500 / tally.seeds }
-
-// How far the level moved between two of each season's tallies, over all of these seasons.
-pub spec fn moved(records: [Record], from: Int, to: Int, trait: Trait) -> Int {
-  require 0 <= from <= 5 and 0 <= to <= 5
-
-  records.sum(record => level(record.tallies[to], trait) - level(record.tallies[from], trait))
 }
 
 pub spec fn moved_by_steps(records: [Record], trait: Trait) -> Int {

@@ -1,6 +1,9 @@
 import ./diary { Diary }
 import ./genes { Genes }
+import ./habits { Habits }
 import ./samples { beating, cutting, genes_with, mean_score, outcome, season_of }
+import ./seed { End }
+import ./shifts { total_change }
 
 test "the step that moved the trait is named, and not the one that took the most seeds" {
   records = [
@@ -94,27 +97,7 @@ test "a habit isn't given the reason that belongs to another season's" {
   expect cause_of([early, late], :grip) == Cause { manner: :early, shift: 56_250, reason: none }
 }
 
-test "a tie goes to the earlier step" {
-  records = [season_of(cutting, [(:shed, 1), (:blown, 3), (:sprouted, 5)])]
-  expect total_shift(records, :timing, :grip) == total_shift(records, :swirling, :grip)
-  expect strongest_step(records, :grip) == :timing
-}
-
 test "nothing is named where nothing moved" {
   expect cause_of([], :grip) is none
   expect cause_of([season_of(cutting, [(:shed, 1), (:sprouted, 5)])], :coat) is none
-}
-
-test "the trait that changed most may have fallen" {
-  outcomes = [outcome(:blown, genes_with(bristles: 8)), outcome(:sprouted, genes_with(grip: 3))]
-  expect most_changed([Record.of(cutting, outcomes)]) == :bristles
-}
-
-test "each manner begins where the page says" {
-  expect [12, 13, 20, 21].map(day => Manner.of(Habits { day }, :timing))
-    == [:early, :midsummer, :midsummer, :late]
-  expect [3, 4, 6, 7].map(swirl => Manner.of(Habits { swirl }, :swirling))
-    == [:gentle, :steady, :steady, :hard]
-  expect [2, 3, 5, 6].map(depth => Manner.of(Habits { depth }, :sowing))
-    == [:shallow, :middling, :middling, :deep]
 }

@@ -1,6 +1,5 @@
 // How far the other patch has come from the player's, and which step made the difference.
-import ./balance { level, moved, moved_by_steps, seasons_join }
-import ./cause { furthest_step, total_shift }
+import ./balance { moved_by_steps, seasons_join }
 import ./garden { Garden }
 import ./genes { Trait }
 import ./habits { Habits }
@@ -8,6 +7,7 @@ import ./other { OtherPatch }
 import ./reason { Reason }
 import ./record { Record }
 import ./seed { Step, step_count }
+import ./shifts { furthest_step, level, moved, total_shift }
 
 // How the named step was taken since the parting. Where that differed, `least` and `most` are the
 // player's habits in the seasons with the lowest setting for it and the highest.

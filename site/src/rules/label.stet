@@ -1,9 +1,10 @@
 // Chooses the trait that a specimen's label tells of. The label's words are then those of that
 // trait's card, so what `cause_of` claims holds of it too: it names the step that shifted the
 // trait most, and a habit that the patch had in those seasons.
-import ./cause { cause_of, most_changed, total_change }
+import ./cause { cause_of }
 import ./genes { Trait }
 import ./record { Record, point }
+import ./shifts { most_changed, total_change }
 
 // The trait that changed most. If that was down to luck, it's the one that a habit shifted
 // furthest, if there is one.

@@ -1,7 +1,7 @@
-import ./cause { Manner }
 import ./diary { Diary }
 import ./genes { Genes }
 import ./habits { Habits }
+import ./manner { Manner }
 import ./reason { Reason }
 import ./samples { genes_with, outcome }
 import ./seed { End, Step }
