@@ -13,18 +13,14 @@ import ./shifts { strongest_step, total_shift }
 pub data Cause { manner: Manner, shift: Int, reason: Reason? }
 
 pub fn cause_of(records: [Record], trait: Trait) -> Cause? {
+  // The step is the strongest, and there's a cause whenever there's such a step.
   claim (result is none) == (strongest_step(records, trait) is none)
   claim if result is some(cause) {
     strongest_step(records, trait) == cause.manner.step
       and cause.shift == total_shift(records, cause.manner.step, trait)
   }
 
-  // The gardener is never told that a habit did it which they didn't have.
-  claim if result is some(cause) {
-    any record in records { Manner.of(record.habits, cause.manner.step) == cause.manner }
-  }
-
-  // No other habit for that step did more of its shifting.
+  // The habit is the one for that step that did most of its shifting.
   claim if result is some(cause) {
     every other: Manner {
       if other.step == cause.manner.step {
@@ -34,7 +30,8 @@ pub fn cause_of(records: [Record], trait: Trait) -> Cause? {
     }
   }
 
-  // Nor is a habit ever blamed for a shift that it had no part in, or that it worked against.
+  // It's never blamed for a shift that it had no part in, or that it worked against. A habit has no
+  // part unless it was used, so the gardener is never told of one that they didn't have.
   claim if result is some(cause) {
     toward(cause.shift, moved_by(records, cause.manner, trait)) > 0
   }
@@ -48,7 +45,8 @@ pub fn cause_of(records: [Record], trait: Trait) -> Cause? {
     }
   }
 
-  // So the gardener is never told that small seed was lost, say, when only plump seed ever was.
+  // That takes `Record.push` at its word, and this goes by the seeds that were lost. The gardener
+  // is never told that small seed was lost, say, when only plump seed ever was.
   claim if result is some(cause) and cause.reason is some(given) {
     has_taken(records, cause.manner, given.loss, trait, given.is_rise)
   }

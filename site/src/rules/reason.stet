@@ -36,6 +36,25 @@ pub proof fn every_reason_is_true(reason: Reason, favored: Seed, other: Seed, ha
   }
 }
 
+// `every_reason_is_true` compares seeds that differ in just one trait. This adds that the gathering
+// goes by grip however else they differ, and that the swirling's two reasons hold together.
+pub proof fn tool_and_wind_favor_any_seed(a: Seed, b: Seed, habits: Habits) {
+  require a.luck == b.luck
+
+  spec holds_better = a.genes.score(:grip) >= b.genes.score(:grip)
+  spec is_plumper = a.genes.score(:plumpness) >= b.genes.score(:plumpness)
+  spec is_smoother = a.genes.score(:bristles) <= b.genes.score(:bristles)
+
+  claim if holds_better and b.lost_to_gathering(:cut) is none { a.lost_to_gathering(:cut) is none }
+  claim if holds_better and a.lost_to_gathering(:beat) is none {
+    b.lost_to_gathering(:beat) is none
+  }
+
+  claim if is_plumper and is_smoother and a.is_blown_by(habits.swirl) {
+    b.is_blown_by(habits.swirl)
+  }
+}
+
 // If one trait decides which of two seeds a step keeps, the table has the reason for it. So a
 // step has no liking that could be passed off as luck.
 pub proof fn no_reason_is_missing(

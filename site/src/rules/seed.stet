@@ -118,22 +118,3 @@ pub spec fn Seed.lost_to(self, step: Step, habits: Habits) -> End? {
 }
 
 pub fn Seed.milligrams(self) -> Int { 12 + 4 * @genes.score(:plumpness) }
-
-// Each habit favors what the page says that it does. Of two seeds with the same luck, the favored
-// one is never lost where the other is kept.
-pub proof fn habits_favor(a: Seed, b: Seed, habits: Habits) {
-  require a.luck == b.luck
-
-  spec holds_better = a.genes.score(:grip) >= b.genes.score(:grip)
-  spec is_plumper = a.genes.score(:plumpness) >= b.genes.score(:plumpness)
-  spec is_smoother = a.genes.score(:bristles) <= b.genes.score(:bristles)
-
-  claim if holds_better and b.lost_to_gathering(:cut) is none { a.lost_to_gathering(:cut) is none }
-  claim if holds_better and a.lost_to_gathering(:beat) is none {
-    b.lost_to_gathering(:beat) is none
-  }
-
-  claim if is_plumper and is_smoother and a.is_blown_by(habits.swirl) {
-    b.is_blown_by(habits.swirl)
-  }
-}
