@@ -1,10 +1,31 @@
 import test_tabs { BrowserTab, css, wait }
-import ./helpers { counts, heading, news, open_game, other_habits, saved_diary, take_step }
+import ./helpers {
+  counts, heading, ledger_rows, news, open_game, open_page, other_habits, saved_diary, take_step,
+}
 import ./rules/habits { Habits }
 import ./rules/other { Plan }
 import ./rules/samples { beating, deadly }
 
 with test_tabs
+
+test "README.md's example gives what it says" {
+  set_time_limit(120s)
+  tab = open_page()
+  tab.store(:local, "garden", `{"number":7}`, is_heard: false)
+  tab.reload()
+  for step in ["Cut the stalks", "Swirl the tray", "Sow the scoop"] {
+    tab.click(step)
+    wait(5s)
+  }
+
+  tab.click("On to next summer")
+  tab.click("Seed ledger")
+  expect ledger_rows(tab)
+    == ["1 | day 18, cut, swirl 5, 3 cm | 1260 | 575 | 178 | 387 | 120 | 91 | 9"]
+  tab.click("Keep these habits through season 10")
+  wait(5s)
+  expect tab.texts(css(".sheet b, .sheet i"))[2..] == ["Tighter heads", "by cutting"]
+}
 
 test "every seed is counted in each scene, and the seedlings bear the next crop" {
   tab = open_game()
